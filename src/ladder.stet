@@ -1,0 +1,86 @@
+// The shape of the ladder, seen from the side, in millimeters. Each pool ends upstream in a wall
+// with an opening at its foot, and the lake lies beyond the last wall.
+import ./vector { Vector }
+
+pub const pool_count = 8
+pub const pool_length = 5600  // This includes its wall.
+pub const wall_thickness = 400
+pub const wall_face = pool_length - wall_thickness
+pub const depth_at_wall = 1800
+pub const opening_height = 600
+
+// The floor climbs between these distances along a pool, and is level near the openings.
+const ramp_start = 800
+const ramp_end = 3400
+
+// How far the middle of the fish stays from concrete.
+pub const clearance = Vector { x: 200, y: 100 }
+
+// `jet` and `upwelling` are the top speeds with the turbines off, and `upwelling_at` is measured
+// back from the wall.
+pub data Pool { name: Text, wall_height: Int, jet: Int, upwelling: Int, upwelling_at: Int }
+
+pub const pools: List<Pool> = [
+  Pool { name: "Tailrace", wall_height: 600, jet: 70, upwelling: 34, upwelling_at: 1000 },
+  Pool { name: "Alder Pool", wall_height: 600, jet: 100, upwelling: 30, upwelling_at: 1000 },
+  Pool { name: "High Sill", wall_height: 800, jet: 75, upwelling: 28, upwelling_at: 1100 },
+  Pool { name: "The Flume", wall_height: 600, jet: 110, upwelling: 20, upwelling_at: 1000 },
+  Pool { name: "Dam Corner", wall_height: 1000, jet: 85, upwelling: 34, upwelling_at: 1200 },
+  Pool { name: "Counting Window", wall_height: 600, jet: 105, upwelling: 18, upwelling_at: 1100 },
+  Pool { name: "The Cauldron", wall_height: 800, jet: 100, upwelling: 36, upwelling_at: 1200 },
+  Pool { name: "Top Gate", wall_height: 1000, jet: 105, upwelling: 36, upwelling_at: 1100 },
+]
+
+// A pool's position in `pools`, or `pool_count` for the lake.
+pub type Level = Int where 0 <= it <= pool_count
+
+pub fn level_at(x: Int) -> Level { (x / pool_length).clamp(0, pool_count) }
+
+// How far x is from the downstream end of its pool.
+pub fn along_pool(x: Int) -> Int { x - level_at(x) * pool_length }
+
+const surfaces: List<Int> =
+  List.filled_by(pool_count + 1, level => pools[..level].sum(pool => pool.wall_height))
+
+pub fn surface(level: Level) -> Int { surfaces[level] }
+
+pub fn surface_at(x: Int) -> Int { surface(level_at(x)) }
+
+pub fn floor_at(x: Int) -> Int {
+  level = level_at(x)
+  low = if level == 0 { -600 } else { surface(level - 1) }
+  climbed = along_pool(x).clamp(ramp_start, ramp_end) - ramp_start
+  low + (surface(level) - low) * climbed / (ramp_end - ramp_start) - depth_at_wall
+}
+
+// Whether a body that reaches `margin` from this point would overlap a wall. A wall is as high as
+// the water behind it. The downstream end of the ladder is closed all the way up.
+pub fn touches_wall(point: Vector, margin: Vector = Vector {}) -> Bool {
+  if point.x < margin.x { return true }
+  level = level_at(point.x - margin.x)
+  if level == pool_count or point.x + margin.x < level * pool_length + wall_face { return false }
+  lintel = surface(level) - depth_at_wall + opening_height
+  lintel - margin.y <= point.y < surface(level + 1)
+}
+
+pub fn fits_fish(point: Vector) -> Bool {
+  point.y >= floor_at(point.x) + clearance.y and not touches_wall(point, clearance)
+}
+
+// Where a fish ends up when it tries to move by `step`. It slides along whatever is in its way.
+pub fn slide(from: Vector, step: Vector) -> Vector {
+  claim if fits_fish(from) { fits_fish(result) }
+  claim if fits_fish(from.plus(step)) { result == from.plus(step) }
+
+  whole = above_floor(from.plus(step))
+  if not touches_wall(whole, clearance) { return whole }
+  level = above_floor(Vector { x: whole.x, y: from.y })
+  if not touches_wall(level, clearance) { return level }
+  upright = above_floor(Vector { x: from.x, y: whole.y })
+  if not touches_wall(upright, clearance) { return upright }
+  from
+}
+
+fn above_floor(point: Vector) -> Vector {
+  Vector { x: point.x, y: max(point.y, floor_at(point.x) + clearance.y) }
+}
