@@ -1,0 +1,43 @@
+const five_minutes = 300 * ticks_per_second
+
+test "someone who watches the water has had five seconds' warning of each change" (seed: Int) {
+  var station = Station.new(seed), warned_for = 0, promised = station.flow
+  for _ in 0..five_minutes {
+    before = station.flow
+    if station.notice() is some(notice) {
+      warned_for += 1
+      if warned_for == 1 { expect station.flow == promised }
+      if warned_for == 100 { promised = flow_with(notice.turbines) }
+    } else {
+      expect warned_for == 0 or warned_for == 100
+      warned_for = 0
+    }
+
+    station.tick()
+    if station.flow != before {
+      expect (promised - station.flow).abs() < (promised - before).abs()
+    }
+  }
+}
+
+test "calm water and a full surge each come round within 40 seconds" (seed: Int) {
+  var station = Station.new(seed), since_calm = 0, since_surge = 0
+  for _ in 0..five_minutes {
+    station.tick()
+    since_calm = if station.flow == 100 { 0 } else { since_calm + 1 }
+    since_surge = if station.flow == 180 { 0 } else { since_surge + 1 }
+    expect max(since_calm, since_surge) <= 40 * ticks_per_second
+  }
+}
+
+fn flows(seed: Int) -> List<Int> {
+  var station = Station.new(seed), seen = List<Int>()
+  for _ in 0..five_minutes {
+    station.tick()
+    seen.push(station.flow)
+  }
+
+  seen
+}
+
+expect flows(7) == flows(7) and flows(7) != flows(8)
