@@ -1,0 +1,29 @@
+const here = Expense { pool: 0, column: 1, row: 2, activity: :swimming }
+
+fn Body.keep_up(edit self, speed: Size?, seconds: Int) {
+  for _ in 0..seconds * ticks_per_second { @exert(speed, here) }
+}
+
+expect cost(0) == 8 and cost(40) == 24 and cost(160) == 264
+expect eggs_from(full_fat) == 5000 and eggs_from(50_000) == 2500 and eggs_from(1) == 1
+
+test "two seconds at full speed use up the strength, and ten of rest bring it back, but no fat" {
+  var body = Body.new()
+  body.keep_up(160, 2)
+  expect body.strength == 0 and body.fat == full_fat - 40 * 264
+  body.keep_up(0, 10)
+  expect body.strength == full_strength and body.fat == full_fat - 40 * 264 - 200 * 8
+}
+
+test "steady swimming and flying neither tire nor refresh" {
+  var body = Body.new()
+  body.keep_up(160, 1)
+  body.keep_up(each(resting_speed + 1, sustained_speed, none), 5)
+  expect body.strength == 500
+}
+
+test "a fish that starves has burned just what it had" {
+  var body = Body.new()
+  body.keep_up(160, 60)
+  expect body.fat == 0 and body.burned.get(here) == full_fat
+}
