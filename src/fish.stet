@@ -13,10 +13,19 @@ const steering_speed = 80
 // The most that its velocity through the water changes in a tick.
 const acceleration = 25
 
-// How far below the surface it stays.
+// Gentler than Earth's, so that there's time to watch a leap.
+const gravity = 16
+
+// How far below the surface it stays, unless it's leaping.
 const least_depth = 50
 
 pub type Direction = upstream | downstream | up | down
+
+// The velocity through the water that a burst builds up to, and how long it lasts at most.
+pub table Burst | swim: Vector              | ticks: Size {
+  sprint        | Vector { x: 160 }         | 14
+  leap          | Vector { x: 100, y: 122 } | 20
+}
 
 data Stroke { velocity: Int = 0, ticks_left: Size = 0 }
 
@@ -24,10 +33,14 @@ fn Stroke.aged(self) -> Stroke {
   if @ticks_left <= 1 { Stroke {} } else { Stroke { ..self, ticks_left: @ticks_left - 1 } }
 }
 
-// `swim` is its velocity through the water.
+// `swim` is its velocity through the water. In the air, `flight` is its velocity over the ground,
+// and `swim` stays as it was at takeoff.
 pub type Fish {
   pub readonly position: Vector,
   pub readonly swim: Vector = Vector {},
+  pub readonly flight: Vector? = none,
+  pub readonly burst: Burst? = none,
+  burst_ticks_left: Size = 0,
   across: Stroke = Stroke {},
   upward: Stroke = Stroke {},
 }
@@ -39,8 +52,10 @@ pub fn Fish.new(position: Vector) -> Fish {
   Fish { position }
 }
 
-// A stroke across and a stroke up or down can overlap, which makes a diagonal.
+// A stroke across and a stroke up or down can overlap, which makes a diagonal. Turning back
+// breaks off a burst.
 pub fn Fish.steer(edit self, direction: Direction) {
+  if direction is :downstream { @burst = none }
   match direction {
     :upstream => @across = Stroke { velocity: pace, ticks_left: 7 }
     :downstream => @across = Stroke { velocity: -pace, ticks_left: 7 }
@@ -49,19 +64,36 @@ pub fn Fish.steer(edit self, direction: Direction) {
   }
 }
 
+// Starts a burst, or prolongs one. There's nothing to push against in the air.
+pub fn Fish.start(edit self, burst: Burst) {
+  if @flight is none { (@burst, @burst_ticks_left) = (burst, burst.ticks) }
+}
+
 pub fn Fish.is_steering(self) -> Bool { @across.ticks_left > 0 or @upward.ticks_left > 0 }
 
 // `current` is the water's velocity where the fish is.
 pub fn Fish.tick(edit self, current: Vector, has_strength: Bool) {
   // In open water, it moves by its own velocity plus the current.
-  claim if is_open_water(old @position, (old @position).plus(@swim.plus(current))) {
+  claim if old @flight is none
+      and is_open_water(old @position, (old @position).plus(@swim.plus(current))) {
     @position == (old @position).plus(@swim.plus(current))
   }
 
-  @swim = @swim.plus(@wanted_swim(current, has_strength).minus(@swim).limited_to(acceleration))
-  velocity = @swim.plus(current)
-  headroom = ladder.surface_at(@position.x) - least_depth - @position.y
-  @position = ladder.slide(@position, Vector { ..velocity, y: min(velocity.y, headroom) })
+  // It takes off with its own velocity plus the current.
+  claim if old @flight is none and @flight is some(velocity) {
+    velocity.x == @swim.x + current.x and velocity.y == @swim.y + current.y
+  }
+
+  // From then on, only gravity and concrete act on it.
+  claim if old @flight is some(before) and ladder.fits_fish((old @position).plus(before)) {
+    @position == (old @position).plus(before)
+      and (@flight is none or @flight == Vector { x: before.x, y: before.y - gravity })
+  }
+
+  // With no strength, there's no sprint or leap.
+  claim if old @flight is none and not has_strength { @burst is none }
+
+  if @flight is some(velocity) { @fly(velocity) } else { @swim_on(current, has_strength) }
   (@across, @upward) = (@across.aged(), @upward.aged())
 }
 
@@ -69,7 +101,36 @@ pub spec fn is_open_water(from: Vector, to: Vector) -> Bool {
   ladder.fits_fish(to) and to.y <= ladder.surface_at(from.x) - least_depth
 }
 
+fn Fish.swim_on(edit self, current: Vector, has_strength: Bool) {
+  if has_strength and @burst_ticks_left > 0 { @burst_ticks_left -= 1 } else { @burst = none }
+  @swim = @swim.plus(@wanted_swim(current, has_strength).minus(@swim).limited_to(acceleration))
+
+  // A flight begins exactly at the surface, so that its height depends on its velocity alone.
+  velocity = @swim.plus(current)
+  ceiling = ladder.surface_at(@position.x) - if @burst == :leap { 0 } else { least_depth }
+  @position =
+    ladder.slide(@position, Vector { ..velocity, y: min(velocity.y, ceiling - @position.y) })
+  if @position.y >= ladder.surface_at(@position.x) { (@flight, @burst) = (velocity, none) }
+}
+
 fn Fish.wanted_swim(self, current: Vector, has_strength: Bool) -> Vector {
+  if @burst is some(burst) { return burst.swim }
   over_ground = Vector { x: @across.velocity, y: @upward.velocity }
   over_ground.minus(current).limited_to(if has_strength { steering_speed } else { sustained_speed })
+}
+
+// It bounces back off the face of a wall, and skids across the top of one.
+fn Fish.fly(edit self, velocity: Vector) {
+  aim = @position.plus(velocity)
+  @position = ladder.slide(@position, velocity)
+  next = Vector {
+    x: if @position.x == aim.x { velocity.x } else { -velocity.x / 4 },
+    y: if @position.y == aim.y { velocity.y - gravity } else { 0 },
+  }
+
+  if @position.y < ladder.surface_at(@position.x) {
+    (@flight, @swim) = (none, next.scaled(1, 2))  // The splash takes half of its speed.
+  } else {
+    @flight = next
+  }
 }

@@ -48,3 +48,66 @@ test "steering up stops at the surface" {
 
   expect fish.position.y == -least_depth
 }
+
+test "a sprint makes way against a jet that steering can't" {
+  var fish = Fish.new(mid_pool)
+  fish.swim_for(5, Vector { x: -100 })
+  from = fish.position.x
+  fish.start(:sprint)
+  fish.swim_for(14, Vector { x: -100 })
+  expect fish.swim == Vector { x: 160 } and fish.position.x > from + 700
+  fish.tick(still, true)
+  expect fish.burst is none
+}
+
+test "a fish with no strength doesn't sprint or leap" {
+  var fish = Fish.new(mid_pool)
+  fish.start(each(Burst.all))
+  fish.swim_for(10, still, has_strength: false)
+  expect fish.position == mid_pool
+}
+
+test "turning back breaks off a sprint" {
+  var fish = Fish.new(mid_pool)
+  fish.start(:sprint)
+  fish.steer(:downstream)
+  expect fish.burst is none
+}
+
+// Leaps from the first pool, and returns the greatest height and the level that the fish lands in.
+fn leap_from(start: Vector, current: Vector) -> (Int, Int) {
+  var fish = Fish.new(start), highest = start.y
+  fish.start(:leap)
+  while fish.burst is not none or fish.flight is not none {
+    fish.tick(current, true)
+    highest = max(highest, fish.position.y)
+  }
+
+  (highest, ladder.level_at(fish.position.x))
+}
+
+test "an upwelling carries a leap over a wall that the fish can't clear alone" {
+  start = Vector { x: 3700, y: -450 }
+  expect leap_from(start, still).1 == 0
+  expect leap_from(start, Vector { y: 30 }).1 == 1
+}
+
+test "a leap needs a run-up" {
+  expect leap_from(Vector { x: 1000, y: -50 }, still).0 < 150
+  expect leap_from(Vector { x: 1000, y: -600 }, still).0 == 528
+}
+
+test "keys do nothing in the air" {
+  var fish = Fish.new(mid_pool)
+  fish.start(:leap)
+  while fish.flight is none { fish.tick(still, true) }
+  var meddled = copy fish
+  direction = each(Direction.all)
+  while fish.flight is not none {
+    meddled.steer(direction)
+    meddled.start(:sprint)
+    meddled.tick(still, true)
+    fish.tick(still, true)
+    expect meddled.position == fish.position
+  }
+}
