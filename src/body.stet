@@ -2,7 +2,7 @@
 // rest. A speed here is always a speed through the water.
 import ./station { ticks_per_second }
 
-pub const full_fat = 100_000
+pub const full_fat = 125_000
 pub const full_strength = 1000
 pub const max_eggs = 5000
 
@@ -14,7 +14,7 @@ pub const sustained_speed = 60
 const recovery = full_strength / (10 * ticks_per_second)
 
 // The fat that a tick burns even at rest.
-const cost_of_living = 8
+const cost_of_living = 10
 
 pub table Activity | label: Str {
   resting          | "Resting"

@@ -4,15 +4,15 @@ fn Body.keep_up(edit self, speed: Size?, seconds: Int) {
   for _ in 0..seconds * ticks_per_second { @exert(speed, here) }
 }
 
-expect cost(0) == 8 and cost(40) == 24 and cost(160) == 264
-expect eggs_from(full_fat) == 5000 and eggs_from(50_000) == 2500 and eggs_from(1) == 1
+expect cost(0) == 10 and cost(40) == 26 and cost(160) == 266
+expect eggs_from(full_fat) == 5000 and eggs_from(62_500) == 2500 and eggs_from(1) == 1
 
 test "two seconds at full speed use up the strength, and ten of rest bring it back, but no fat" {
   var body = Body.new()
   body.keep_up(160, 2)
-  expect body.strength == 0 and body.fat == full_fat - 40 * 264
+  expect body.strength == 0 and body.fat == full_fat - 40 * 266
   body.keep_up(0, 10)
-  expect body.strength == full_strength and body.fat == full_fat - 40 * 264 - 200 * 8
+  expect body.strength == full_strength and body.fat == full_fat - 40 * 266 - 200 * 10
 }
 
 test "steady swimming and flying neither tire nor refresh" {

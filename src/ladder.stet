@@ -21,14 +21,14 @@ pub const clearance = Vector { x: 200, y: 100 }
 pub data Pool { name: Text, wall_height: Int, jet: Int, upwelling: Int, upwelling_at: Int }
 
 pub const pools: List<Pool> = [
-  Pool { name: "Tailrace", wall_height: 600, jet: 70, upwelling: 34, upwelling_at: 1000 },
-  Pool { name: "Alder Pool", wall_height: 600, jet: 100, upwelling: 30, upwelling_at: 1000 },
-  Pool { name: "High Sill", wall_height: 800, jet: 75, upwelling: 28, upwelling_at: 1100 },
-  Pool { name: "The Flume", wall_height: 600, jet: 110, upwelling: 20, upwelling_at: 1000 },
-  Pool { name: "Dam Corner", wall_height: 1000, jet: 85, upwelling: 34, upwelling_at: 1200 },
-  Pool { name: "Counting Window", wall_height: 600, jet: 105, upwelling: 18, upwelling_at: 1100 },
-  Pool { name: "The Cauldron", wall_height: 800, jet: 100, upwelling: 36, upwelling_at: 1200 },
-  Pool { name: "Top Gate", wall_height: 1000, jet: 105, upwelling: 36, upwelling_at: 1100 },
+  Pool { name: "Tailrace", wall_height: 600, jet: 55, upwelling: 34, upwelling_at: 1000 },
+  Pool { name: "Alder Pool", wall_height: 600, jet: 85, upwelling: 30, upwelling_at: 1000 },
+  Pool { name: "High Sill", wall_height: 800, jet: 55, upwelling: 28, upwelling_at: 1100 },
+  Pool { name: "The Flume", wall_height: 600, jet: 95, upwelling: 20, upwelling_at: 1000 },
+  Pool { name: "Dam Corner", wall_height: 1000, jet: 60, upwelling: 34, upwelling_at: 1200 },
+  Pool { name: "Counting Window", wall_height: 600, jet: 90, upwelling: 18, upwelling_at: 1100 },
+  Pool { name: "The Cauldron", wall_height: 800, jet: 75, upwelling: 36, upwelling_at: 1200 },
+  Pool { name: "Top Gate", wall_height: 1000, jet: 80, upwelling: 36, upwelling_at: 1100 },
 ]
 
 // A pool's position in `pools`, or `pool_count` for the lake.

@@ -1,0 +1,116 @@
+// One run up the ladder: the fish, its body and the power station, a tick at a time.
+import ./body { Activity, Body, Expense }
+import ./current
+import ./fish { Burst, Direction, Fish }
+import ./ladder
+import ./station { Station }
+import ./vector { Vector }
+
+// Each pool is divided into this many squares on the map of where the fat went. The last pool's
+// also cover the few strokes into the lake.
+pub const map_columns = 8
+pub const map_rows = 4
+
+const start = Vector { x: 700, y: -700 }
+
+// Past this, the last opening can't pull the fish back.
+const finish_line = ladder.pool_count * ladder.pool_length + 1000
+
+pub type Command = steer(Direction) | burst(Burst)
+pub type Ending = reached_lake | starved
+pub type Route = over | under
+
+// `routes` says how each wall behind the fish was last passed.
+pub type Climb {
+  pub readonly fish: Fish,
+  pub readonly body: Body,
+  pub readonly station: Station,
+  pub readonly ticks: Size = 0,
+  pub readonly routes: List<Route> = [],
+}
+  claim every method { @body.fat <= old @body.fat }
+
+pub fn Climb.new(seed: Int) -> Climb {
+  Climb { fish: Fish.new(start), body: Body.new(), station: Station.new(seed) }
+}
+
+pub fn Climb.level(self) -> ladder.Level { ladder.level_at(@fish.position.x) }
+
+// The water's velocity where the fish is.
+pub fn Climb.current(self) -> Vector { current.at(@fish.position, @station.flow) }
+
+pub fn Climb.ending(self) -> Ending? {
+  if @body.fat == 0 { return :starved }
+  if @fish.position.x >= finish_line and @fish.flight is none { :reached_lake } else { none }
+}
+
+pub fn Climb.obey(edit self, command: Command) {
+  match command {
+    :steer(direction) => @fish.steer(direction)
+    :burst(burst) => @fish.start(burst)
+  }
+}
+
+pub fn Climb.tick(edit self) {
+  // The fish pays for its speed through the water, whatever its speed over the ground.
+  claim if (old self).ending() is none and old @fish.flight is none {
+    @body.fat == max(old @body.fat - body.cost(@fish.swim.length()), 0)
+  }
+
+  // The current that helps a leap is the one at the place and the moment of takeoff.
+  claim if old @fish.flight is none and @fish.flight is some(velocity) {
+    velocity == @fish.swim.plus((old self).current())
+  }
+
+  claim if @body.strength > old @body.strength {
+    old @fish.flight is none and @fish.swim.length() <= body.resting_speed
+  }
+
+  claim if (old self).ending() is none and old @fish.flight is none and old @body.strength == 0 {
+    @fish.burst is none
+  }
+
+  claim if (old self).ending() is not none { identical(self, old self) }
+
+  if @ending() is not none { return }
+  was_in_water = @fish.flight is none
+  @fish.tick(@current(), @body.strength > 0)
+  speed = if was_in_water { some(@fish.swim.length()) } else { none }
+  @body.exert(speed, expense_at(@fish.position, @activity()))
+  @station.tick()
+  @ticks += 1
+
+  if @level() > @routes.size {
+    @routes.push(if was_in_water { :under } else { :over })
+  }
+
+  @routes.truncate(@level())
+}
+
+pub fn Climb.activity(self) -> Activity {
+  if @fish.flight is not none or @fish.burst == :leap { return :leaping }
+  if @fish.burst == :sprint { return :sprinting }
+  if @fish.swim.length() <= body.resting_speed { return :resting }
+  if @fish.is_steering() { :swimming } else { :holding }
+}
+
+// The top row of a pool's map includes the air above it.
+fn expense_at(position: Vector, activity: Activity) -> Expense {
+  claim 0 <= result.pool < ladder.pool_count
+  claim 0 <= result.column < map_columns and 0 <= result.row < map_rows
+
+  x = position.x.clamp(0, ladder.pool_count * ladder.pool_length - 1)
+  depth = ladder.surface_at(x) - position.y
+  row = depth * map_rows / (ladder.surface_at(x) - ladder.floor_at(x))
+  Expense {
+    pool: ladder.level_at(x),
+    column: ladder.along_pool(x) * map_columns / ladder.pool_length,
+    row: row.clamp(0, map_rows - 1),
+    activity,
+  }
+}
+
+// Only a fish that reaches the lake lays any.
+pub fn Climb.eggs(self) -> Size {
+  if @ending() == :reached_lake { body.eggs_from(@body.fat) } else { 0 }
+}

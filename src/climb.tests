@@ -1,0 +1,90 @@
+import random
+import ./pilot
+
+fn Climb.wait(edit self, seconds: Int) {
+  for _ in 0..seconds * station.ticks_per_second { @tick() }
+}
+
+test "the ladder can be climbed by leaps alone, or by the openings alone" (
+  seed: Int,
+  route: Route,
+) {
+  done = pilot.play(seed, route)
+  expect done.ending() == :reached_lake and done.eggs() > 0
+  expect done.routes == List.filled(ladder.pool_count, route)
+}
+
+// The fat that two seconds of holding still cost at this spot in the first pool.
+fn cost_of_holding(from_wall: Int, depth: Int) -> Int {
+  var climb = Climb { ..Climb.new(1), fish: Fish.new(pilot.spot(0, from_wall, depth)) }
+  climb.wait(1)
+  (position, fat) = (climb.fish.position, climb.body.fat)
+  climb.wait(2)
+  expect climb.fish.position == position
+  fat - climb.body.fat
+}
+
+test "holding still costs far more in the jet than in a corner" {
+  expect cost_of_holding(300, 500) == 400 and cost_of_holding(4600, 500) == 400
+  expect cost_of_holding(300, 1500) > 3 * 400
+}
+
+// The second pool's jet is 85 with the turbines off, and 153 with both running.
+test "a sprint that gets through an opening in calm water fails in a surge" {
+  (flow, level) = each((100, 2), (180, 1))
+  var climb = Climb.new(1)
+  pilot.wait_until(edit climb, now => now.station.flow == flow)
+  climb = Climb { ..climb, fish: Fish.new(pilot.spot(1, 300, 1500)), routes: [:over] }
+  for _ in 0..40 {
+    climb.obey(:burst(:sprint))
+    climb.tick()
+  }
+
+  expect climb.level() == level
+}
+
+test "a fish that dawdles behind an opening in a surge is swept back down" {
+  var climb = Climb.new(1)
+  pilot.wait_until(edit climb, now => now.station.flow == 180)
+  climb = Climb { ..climb, fish: Fish.new(pilot.spot(1, -450, 1500)), routes: [:over, :under] }
+  climb.wait(2)
+  expect climb.level() == 1 and climb.routes == [:over]
+}
+
+test "fat is put on the map where it's burned" {
+  var climb = Climb {
+    ..Climb.new(1),
+    fish: Fish.new(pilot.spot(2, 300, 500)),
+    routes: [:over, :over],
+  }
+
+  climb.wait(1)
+  expect climb.body.burned
+    == Map.of_pairs([(Expense { pool: 2, column: 7, row: 1, activity: :resting }, 200)])
+}
+
+test "a fish that never sets off starves, and lays nothing" {
+  var climb = Climb.new(1)
+  climb.wait(624)
+  expect climb.ending() is none
+  climb.wait(1)
+  expect climb.ending() == :starved and climb.eggs() == 0
+}
+
+// The prover covers single ticks, so this looks at what takes many.
+test "no flailing strands the fish in the air, or loses track of its route" (seed: Int) {
+  var climb = Climb.new(seed), rng = random.new(seed), airborne = 0
+  while climb.ending() is none {
+    if rng.chance(0.3) {
+      climb.obey(:steer(if rng.chance(0.5) { :upstream } else { Direction.all[rng.below(4)] }))
+    }
+
+    if rng.chance(0.02) { climb.obey(:burst(Burst.all[rng.below(2)])) }
+    if rng.chance(0.002) { climb.wait(5) }
+    climb.tick()
+    airborne = if climb.fish.flight is none { 0 } else { airborne + 1 }
+    expect airborne < 3 * station.ticks_per_second and climb.routes.size == climb.level()
+    expect climb.fish.flight is not none
+      or climb.fish.position.y < ladder.surface_at(climb.fish.position.x)
+  }
+}

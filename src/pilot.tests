@@ -1,0 +1,112 @@
+// A player for the tests, who uses only the game's commands.
+import ./body
+import ./climb { Climb, Route }
+import ./ladder
+import ./station
+import ./vector { Vector }
+
+// A point this far back from a pool's wall, and this far below its surface.
+pub fn spot(level: ladder.Level, from_wall: Int, depth: Int) -> Vector {
+  Vector {
+    x: level * ladder.pool_length + ladder.wall_face - from_wall,
+    y: ladder.surface(level) - depth,
+  }
+}
+
+// Gives up after ten seconds.
+pub fn swim_to(edit climb: Climb, goal: Vector) {
+  for _ in 0..200 {
+    gap = goal.minus(climb.fish.position)
+    if gap.x.abs() <= 200 and gap.y.abs() <= 150 { break }
+    if gap.x.abs() > 200 {
+      climb.obey(:steer(if gap.x > 0 { :upstream } else { :downstream }))
+    }
+
+    if gap.y.abs() > 150 {
+      climb.obey(:steer(if gap.y > 0 { :up } else { :down }))
+    }
+
+    climb.tick()
+  }
+
+  wait_until(edit climb, now => not now.fish.is_steering())
+}
+
+pub fn wait_until(edit climb: Climb, is_ready: fn(Climb) -> Bool) {
+  while not is_ready(climb) and climb.ending() is none { climb.tick() }
+}
+
+// Whether the flow has settled at this setting, and will stay there for three seconds.
+fn will_hold(climb: Climb, turbines: station.Turbines) -> Bool {
+  is_ending = climb.station.notice() is some(notice) and notice.ticks_left <= 60
+  climb.station.turbines == turbines
+    and climb.station.flow == station.flow_with(turbines)
+    and not is_ending
+}
+
+// A high wall needs a surge.
+fn can_leap(climb: Climb, pool: ladder.Pool) -> Bool {
+  climb.body.strength >= 400 and (pool.wall_height <= 600 or will_hold(climb, 2))
+}
+
+// Rests beneath the wall if it has to, and swims toward the upwelling until a leap would clear it.
+pub fn go_over(edit climb: Climb) {
+  level = climb.level()
+  pool = ladder.pools[level]
+  if not can_leap(climb, pool) {
+    swim_to(edit climb, spot(level, 300, 600))
+    wait_until(edit climb, now => can_leap(now, pool))
+  }
+
+  swim_to(edit climb, spot(level, pool.upwelling_at + 1000, 750))
+  while climb.fish.position.x < spot(level, pool.upwelling_at, 0).x and climb.ending() is none {
+    var attempt = copy climb
+    leap(edit attempt)
+    if attempt.level() > level { return leap(edit climb) }
+    climb.obey(:steer(:upstream))
+    climb.tick()
+  }
+}
+
+pub fn leap(edit climb: Climb) {
+  climb.obey(:burst(:leap))
+  wait_until(edit climb, now => now.fish.burst is none and now.fish.flight is none)
+}
+
+// Rests beneath the wall until the water is calm, drops into the jet and sprints.
+pub fn go_under(edit climb: Climb) {
+  level = climb.level()
+  swim_to(edit climb, spot(level, 200, 700))
+  wait_until(edit climb, now => now.body.strength == body.full_strength and will_hold(now, 0))
+  for _ in 0..40 {
+    if climb.fish.position.y < spot(level, 0, 1300).y { break }
+    climb.obey(:steer(:down))
+    climb.obey(:steer(:upstream))
+    climb.tick()
+  }
+
+  for _ in 0..60 {
+    if climb.fish.position.x > spot(level, -200, 0).x { break }
+    climb.obey(:burst(:sprint))
+    climb.tick()
+  }
+
+  wait_until(edit climb, now => now.fish.burst is none)
+  if climb.level() > level { swim_to(edit climb, spot(climb.level(), 4000, 750)) }
+}
+
+// Plays a whole run, passing every wall the same way.
+pub fn play(seed: Int, route: Route) -> Climb {
+  var climb = Climb.new(seed)
+  while climb.ending() is none {
+    if climb.level() == ladder.pool_count {
+      climb.obey(:steer(:upstream))
+      climb.tick()
+    } else {
+      swim_to(edit climb, spot(climb.level(), 1900, 750))
+      if route is :over { go_over(edit climb) } else { go_under(edit climb) }
+    }
+  }
+
+  climb
+}
