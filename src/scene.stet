@@ -1,0 +1,209 @@
+// Draws the ladder from the side. A cell is twice as tall as it's wide, so the picture is to scale.
+import random
+import extra/tui { Color, Frame, Style }
+import ./body
+import ./climb { Climb }
+import ./current
+import ./ladder
+import ./station { Flow }
+import ./vector { Vector }
+
+const cell_size = Vector { x: 100, y: 200 }
+
+const sky: Color = :numbered(233)
+const dam: Color = :numbered(235)
+const concrete: Color = :numbered(245)
+const bedrock: Color = :numbered(239)
+pub const salmon: Color = :numbered(209)
+
+// The point to put in the middle of the picture, to show a pool and the leap out of it.
+pub fn center_of(level: ladder.Level) -> Vector {
+  Vector { x: level * ladder.pool_length + ladder.wall_face / 2, y: ladder.surface(level) - 800 }
+}
+
+// `corner` is the cell of the world, counted up from its origin, that's at the frame's top left.
+data Viewport { corner: Vector, flow: Flow, ticks: Size }
+
+fn Viewport.point_at(self, column: Int, row: Int) -> Vector {
+  Vector {
+    x: (@corner.x + column) * cell_size.x + cell_size.x / 2,
+    y: (@corner.y - row) * cell_size.y + cell_size.y / 2,
+  }
+}
+
+fn Viewport.cell_of(self, point: Vector) -> (Int, Int) {
+  (point.x.floor_div(cell_size.x) - @corner.x, @corner.y - point.y.floor_div(cell_size.y))
+}
+
+pub fn draw(edit frame: Frame, climb: Climb, camera: Vector) {
+  corner = Vector {
+    x: camera.x.floor_div(cell_size.x) - frame.columns / 2,
+    y: camera.y.floor_div(cell_size.y) + frame.rows / 2 - 1,
+  }
+
+  viewport = Viewport { corner, flow: climb.station.flow, ticks: climb.ticks }
+  for row in 0..frame.rows {
+    for column in 0..frame.columns {
+      (glyph, style) = viewport.scenery(viewport.point_at(column, row))
+      frame.put(column, row, glyph, style)
+    }
+  }
+
+  first = ladder.level_at(viewport.point_at(0, 0).x)
+  for level in first..=ladder.level_at(viewport.point_at(frame.columns, 0).x) {
+    draw_specks(edit frame, viewport, level)
+    if level < ladder.pool_count { draw_overflow(edit frame, viewport, level) }
+  }
+
+  draw_fish(edit frame, viewport, climb)
+}
+
+// Blocks that fill a cell from the bottom, by eighths.
+const eighths: [Str; 9] = [" ", "▁", "▂", "▃", "▄", "▅", "▆", "▇", "█"]
+
+// What's in the cell whose middle is `point`, leaving out what moves through it.
+fn Viewport.scenery(self, point: Vector) -> (Str, Style) {
+  bottom = point.y - cell_size.y / 2
+  rock = ((ladder.floor_at(point.x) - bottom) * 8 / cell_size.y).clamp(0, 8)
+  if rock == 8 or point.x < 0 { return ("█", Style { color: bedrock }) }
+  if ladder.touches_wall(point) { return ("█", Style { color: concrete }) }
+
+  surface = ladder.surface_at(point.x)
+  if point.y < surface {
+    return (eighths[rock], Style { color: bedrock, background: @water_color(point) })
+  }
+
+  background = backdrop(point)
+  if bottom != surface { return (" ", Style { background }) }
+  below = Vector { x: point.x, y: surface - cell_size.y / 2 }
+  (eighths[@wave_height(below)], Style { color: @water_color(below), background })
+}
+
+// The dam stands behind the ladder, with a buttress every so often.
+fn backdrop(point: Vector) -> Color {
+  is_dam = point.x < ladder.pool_count * ladder.pool_length
+    and point.y < ladder.surface(ladder.pool_count) + 400
+  if not is_dam { sky } else if point.x.floor_mod(1400) < 300 { :numbered(236) } else { dam }
+}
+
+// Slack water is darkest, and an upwelling is green.
+fn Viewport.water_color(self, point: Vector) -> Color {
+  velocity = current.at(point, @flow)
+  speed = velocity.length()
+  if speed <= body.resting_speed { return :numbered(17) }
+  if velocity.y > velocity.x.abs() {
+    return :numbered(if speed < 28 { 23 } else if speed < 45 { 30 } else { 37 })
+  }
+
+  :numbered(
+    if speed < 35 {
+      18
+    } else if speed < 60 {
+      19
+    } else if speed < 90 {
+      26
+    } else if speed < 125 {
+      33
+    } else {
+      39
+    }
+  )
+}
+
+// In eighths of a cell. Ripples run downstream, and the water heaps up over an upwelling.
+fn Viewport.wave_height(self, below: Vector) -> Int {
+  ripple = if (below.x / cell_size.x + @ticks / 4).floor_mod(7) < 3 { 2 } else { 1 }
+  min(ripple + current.at(below, @flow).y / 12, 7)
+}
+
+// Draws a glyph over the scenery, unless there's concrete in the way.
+fn Viewport.mark(self, edit frame: Frame, column: Int, row: Int, glyph: Str, style: Style) {
+  (behind, scenery) = @scenery(@point_at(column, row))
+  if behind != "█" {
+    frame.put(column, row, glyph, Style { ..style, background: scenery.background })
+  }
+}
+
+const specks_per_pool = 90
+const speck_lifetime = 16
+
+// Specks drift on the same current that the fish feels. Each one's place follows from the time, so
+// none has to be stored.
+fn draw_specks(edit frame: Frame, viewport: Viewport, level: ladder.Level) {
+  for speck in 0..specks_per_pool {
+    clock = viewport.ticks + speck
+    var rng = random.stream(clock / speck_lifetime, level * specks_per_pool + speck)
+    x = level * ladder.pool_length + rng.below(ladder.pool_length)
+    var point = Vector { x, y: rng.between(ladder.floor_at(x), ladder.surface(level)) }
+    for _ in 0..clock % speck_lifetime { point = point.plus(current.at(point, viewport.flow)) }
+    if point.y >= ladder.surface_at(point.x) { continue }
+
+    (glyph, color) = speck_look(current.at(point, viewport.flow))
+    (column, row) = viewport.cell_of(point)
+    viewport.mark(edit frame, column, row, glyph, Style { color })
+  }
+}
+
+// The glyphs alone tell the currents apart, for a terminal with no colors.
+fn speck_look(velocity: Vector) -> (Str, Color) {
+  speed = velocity.length()
+  if speed <= body.resting_speed { return ("·", :numbered(25)) }
+  if velocity.y > velocity.x.abs() {
+    return (if speed < 40 { "o" } else { "O" }, :numbered(159))
+  }
+
+  if velocity.x > 0 { return ("›", :numbered(75)) }
+  if speed <= body.sustained_speed { ("‹", :numbered(75)) } else { ("«", :numbered(195)) }
+}
+
+// The water that pours over a wall shoots clear of the corner beneath it.
+fn draw_overflow(edit frame: Frame, viewport: Viewport, level: ladder.Level) {
+  lip = Vector { x: level * ladder.pool_length + ladder.wall_face, y: ladder.surface(level + 1) }
+  sheet = eighths[viewport.flow / 40 - 1]
+  for along in 0..ladder.wall_thickness by cell_size.x {
+    (column, row) = viewport.cell_of(lip.plus(Vector { x: along }))
+    viewport.mark(edit frame, column, row, sheet, Style { color: :numbered(26) })
+  }
+
+  height = ladder.pools[level].wall_height
+  for out in 1..=6 {
+    drop = max(height * out * out / 36, 1)
+    (column, row) = viewport.cell_of(lip.minus(Vector { x: out * cell_size.x, y: drop }))
+    foam = viewport.flow / 40 - 2 + (out - viewport.ticks / 2).floor_mod(2)
+    viewport.mark(edit frame, column, row, ["·", "░", "▒", "▓"][foam], Style {
+      color: :numbered(153),
+    })
+  }
+}
+
+// Its tail beats faster the harder it swims, and it tilts when it rises or falls steeply.
+fn draw_fish(edit frame: Frame, viewport: Viewport, climb: Climb) {
+  heading = climb.fish.flight else climb.fish.swim
+  ticks_per_beat = match climb.activity() {
+    :resting => 12
+    :holding | :swimming => 4
+    :sprinting | :leaping => 1
+  }
+
+  is_flicked = climb.ticks / ticks_per_beat % 2 == 1
+  faces_upstream = heading.x > -body.resting_speed or climb.fish.flight is not none
+  sprite = if faces_upstream {
+    if is_flicked { "}<(°>" } else { "><(°>" }
+  } else if is_flicked {
+    "<°)>\{"
+  } else {
+    "<°)><"
+  }
+
+  tail_drop = if heading.y.abs() > 90 { heading.y.sign() } else { 0 }
+
+  (column, row) = viewport.cell_of(climb.fish.position)
+  for at, char in sprite.char_list() {
+    is_tail = if faces_upstream { at < 2 } else { at > 2 }
+    char_row = if is_tail { row + tail_drop } else { row }
+    viewport.mark(edit frame, column - 2 + at, char_row, "{char}", Style {
+      color: salmon,
+      bold: true,
+    })
+  }
+}

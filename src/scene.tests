@@ -1,0 +1,45 @@
+import ./pilot
+
+fn picture(climb: Climb) -> List<Text> {
+  var frame = Frame.new((80, 20))
+  draw(edit frame, climb, center_of(climb.level()))
+  frame.text().lines().map(line => "{line.pad_end(80)}")
+}
+
+fn char_at(lines: [Text], column: Int, row: Int) -> Char { lines[row].char_list()[column] }
+
+test "the first wall rises three rows above the water, and has three open rows at its foot" {
+  lines = picture(Climb.new(1))
+  expect List.filled_by(20, row => row).filter(row => char_at(lines, 67, row) == '█')
+    == [3, 4, 5, 6, 7, 8, 9, 10, 11, 15, 16, 17, 18, 19]
+}
+
+test "the fish faces the way that it swims" {
+  var climb = Climb.new(1)
+  expect picture(climb)[9].contains("><(°>")
+  climb.obey(:steer(:downstream))
+  climb.tick()
+  expect picture(climb)[9].contains("<°)><")
+}
+
+test "the fish's eye is in the picture all through a leap" {
+  var climb = Climb.new(1)
+  pilot.swim_to(edit climb, pilot.spot(0, 1600, 750))
+  climb.obey(:burst(:leap))
+  for _ in 0..40 {
+    climb.tick()
+    expect picture(climb).any(line => line.contains("°>") or line.contains("<°"))
+  }
+
+  expect climb.level() == 1
+}
+
+test "the specks move, and show more fast water in a surge" {
+  var climb = Climb.new(1)
+  calm = picture(climb).join("\n")
+  climb.tick()
+  expect picture(climb).join("\n") != calm
+  pilot.wait_until(edit climb, now => now.station.flow == 180)
+  surge = picture(climb).join("\n")
+  expect calm.contains("‹") and calm.contains("›") and surge.count("«") > calm.count("«")
+}
