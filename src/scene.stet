@@ -59,7 +59,7 @@ pub fn draw(edit frame: Frame, climb: Climb, camera: Vector) {
 }
 
 // Blocks that fill a cell from the bottom, by eighths.
-const eighths: [Str; 9] = [" ", "▁", "▂", "▃", "▄", "▅", "▆", "▇", "█"]
+pub const eighths: [Str; 9] = [" ", "▁", "▂", "▃", "▄", "▅", "▆", "▇", "█"]
 
 // What's in the cell whose middle is `point`, leaving out what moves through it.
 fn Viewport.scenery(self, point: Vector) -> (Str, Style) {

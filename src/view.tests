@@ -51,3 +51,35 @@ test "F sprints and Space leaps" {
   player.press(" ")
   expect player.app.climb.fish.burst == :leap
 }
+
+test "each change of the turbines is on the screen for the five seconds before it" {
+  var player = Player.new(), shown_for = 0, changes = 0
+  while changes < 3 {
+    turbines = player.app.climb.station.turbines
+    screen = player.screen()
+    expect not screen.contains("…")
+    shown_for = if screen.contains("SURGE") or screen.contains("EASING") {
+      shown_for + 1
+    } else {
+      0
+    }
+
+    player.wait(1)
+    if player.app.climb.station.turbines != turbines {
+      expect tick_time * shown_for == 5s
+      changes += 1
+    }
+  }
+}
+
+test "the game waits while the screen is too small" {
+  var player = Player.new()
+  player.session.resize(each((79, 24), (80, 23), (1, 1)))
+  _ = player.screen()  // The real loop redraws at a resize, too.
+  player.wait(10)
+  expect player.app.climb.ticks == 0
+  player.session.resize((200, 60))
+  _ = player.screen()
+  player.wait(10)
+  expect player.app.climb.ticks == 10
+}
