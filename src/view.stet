@@ -1,9 +1,10 @@
 // What the screen shows, and what each key does.
 import extra/term_ui as ui
-import extra/tui { Key, Run }
+import extra/tui { Frame, Key, Run }
 import ./app { App }
 import ./climb { Command }
 import ./gauges
+import ./report
 import ./scene
 import ./station
 
@@ -31,6 +32,9 @@ pub fn show(edit app: App) {
     // Time stands still on a screen that could hide an announcement.
     if columns < min_columns or rows < min_rows {
       ui.text("Paused. This game needs {min_columns} columns and {min_rows} rows. Press q to quit.")
+    } else if app.climb.ending() is not none {
+      page(report.size, (edit frame) => report.draw(edit frame, app.climb))
+      line(gauges.keys_row([("Q", "quit")]))
     } else {
       play(edit app)
     }
@@ -51,6 +55,19 @@ fn play(edit app: App) {
   ui.canvas((edit frame) => scene.draw(edit frame, app.climb, app.camera))
   line(gauges.body_row(app.climb))
   line(gauges.keys_row([("←↑↓→", "swim"), ("Space", "leap"), ("F", "sprint"), ("Q", "quit")]))
+}
+
+// Draws something of a fixed size in the middle of the screen.
+fn page(size: (Int, Int), draw: fn(edit Frame)) {
+  ui.canvas((edit frame) => {
+    var inner = Frame.new(size)
+    draw(edit inner)
+    frame.put_frame(
+      max(frame.columns - inner.columns, 0) / 2,
+      max(frame.rows - inner.rows, 0) / 2,
+      inner,
+    )
+  })
 }
 
 fn line(take runs: List<Run>) { ui.styled_text(runs, wraps: false) }

@@ -1,0 +1,142 @@
+// The screen at the end of a run: the eggs, and a map of where the fat went.
+import extra/tui { Color, Frame, Style }
+import ./body { Activity, Body, Expense }
+import ./climb { Climb, map_columns, map_rows }
+import ./gauges { faint, run, strong }
+import ./ladder
+import ./scene
+
+pub const size = (80, 23)
+
+const map_left = 4
+const map_top = 3
+const pool_width = map_columns + 1
+
+// The map's lowest pool ends just above this row.
+const map_bottom = map_top + ladder.pool_count + map_rows - 1
+
+// A square's shade shows that at least this many thousandths of a full fish's fat went there. The
+// scale is fixed, so that two runs' maps can be compared.
+table Heat  | from: Size | glyph: Str | color: Color {
+  untouched | 0          | "·"        | :numbered(25)
+  low       | 0          | "░"        | :numbered(37)
+  medium    | 4          | "▒"        | :numbered(185)
+  high      | 10         | "▓"        | :numbered(208)
+  highest   | 25         | "█"        | :numbered(196)
+}
+
+fn heat_of(fat: Size) -> Heat {
+  if fat == 0 { return :untouched }
+  Heat.all.last_where(heat => fat * 1000 >= heat.from * body.full_fat) else panic("low is from 0")
+}
+
+fn burned_where(fish_body: Body, is_wanted: fn(Expense) -> Bool) -> Size {
+  var total = 0
+  for expense, fat in fish_body.burned {
+    if is_wanted(expense) { total += fat }
+  }
+
+  total
+}
+
+// Whole percentages of the total, which add up to 100. Each is the difference between two running
+// totals, so rounding loses nothing.
+fn percentages(amounts: [Size]) -> List<Int> {
+  require amounts.sum() == body.full_fat
+  claim result.size == amounts.size and result.sum() == 100
+
+  var shares = List<Int>(), so_far = 0
+  for at, amount in amounts {
+    invariant shares.size == at
+      and so_far == amounts[..at].sum()
+      and shares.sum() == percent(so_far)
+
+    shares.push(percent(so_far + amount) - percent(so_far))
+    so_far += amount
+  }
+
+  shares
+}
+
+fn percent(fat: Int) -> Int { (fat * 100 + body.full_fat / 2) / body.full_fat }
+
+pub fn draw(edit frame: Frame, climb: Climb) {
+  draw_headline(edit frame, climb)
+  draw_map(edit frame, climb)
+  draw_activities(edit frame, climb.body)
+}
+
+fn draw_headline(edit frame: Frame, climb: Climb) {
+  time = gauges.time_text(climb.ticks)
+  eggs = Style { color: scene.salmon, bold: true }
+  if climb.ending() == :reached_lake {
+    frame.put_row(map_left, 0, [
+      run("She reached the lake in {time}, with ", strong),
+      run("{climb.eggs().with_commas()} of her {body.max_eggs.with_commas()} eggs", eggs),
+      run(" left to lay.", strong),
+    ])
+    frame.put(
+      map_left,
+      1,
+      "●".repeat((climb.eggs() * 50).ceil_div(body.max_eggs)).pad_end(50, '.'),
+      eggs,
+    )
+  } else {
+    frame.put(map_left, 0, "Her fat ran out after {time}, and she lays no eggs.", strong)
+    frame.put(map_left, 1, "Rest in the dark water, and don't linger in a jet.", faint)
+  }
+}
+
+fn draw_map(edit frame: Frame, climb: Climb) {
+  frame.put(map_left, map_top, "Where her fat went", strong)
+  var legend: List<tui.Run> = [run("little ", faint)]
+  for heat in Heat.all[1..] {
+    legend.push(run(heat.glyph.repeat(2), Style { color: heat.color }))
+  }
+
+  frame.put_row(map_left, map_top + 1, legend + [run(" much", faint)])
+
+  by_pool =
+    List.filled_by(ladder.pool_count, pool => burned_where(climb.body, it => it.pool == pool))
+  shares = percentages(by_pool + [climb.body.fat])
+  for pool in 0..ladder.pool_count {
+    (left, top) = (map_left + pool * pool_width, map_bottom - map_rows - pool)
+    draw_pool(edit frame, climb.body, pool, left, top)
+    route = if climb.routes.get(pool) is some(taken) { taken.name } else { "" }
+    frame.put_row(left, top + map_rows, [run("{shares[pool]}% ", strong), run(route, faint)])
+  }
+}
+
+fn draw_pool(edit frame: Frame, fish_body: Body, pool: Int, left: Int, top: Int) {
+  var squares = List.filled(map_rows * map_columns, 0)
+  for expense, fat in fish_body.burned {
+    if expense.pool == pool { squares[expense.row * map_columns + expense.column] += fat }
+  }
+
+  for at, fat in squares {
+    heat = heat_of(fat)
+    style = Style { color: heat.color, background: :numbered(17) }
+    frame.put(left + at % map_columns, top + at / map_columns, heat.glyph, style)
+  }
+
+  for row in -1..map_rows - 1 { frame.put(left + map_columns, top + row, "│", faint) }
+}
+
+fn draw_activities(edit frame: Frame, fish_body: Body) {
+  amounts = Activity.all.map(activity => burned_where(fish_body, it => it.activity == activity))
+    + [fish_body.fat]
+  for at, share in percentages(amounts) {
+    (label, color) = if Activity.all.get(at) is some(activity) {
+      (activity.label, gauges.amber)
+    } else {
+      ("Left over", scene.salmon)
+    }
+
+    frame.put_row(
+      map_left,
+      map_bottom + 2 + at,
+      [run(label.pad_end(14) + "{share}% ".pad_start(5))]
+        + gauges.bar(amounts[at], body.full_fat, 50, color),
+    )
+  }
+}
