@@ -4,6 +4,7 @@ import extra/tui { Frame, Key, Run }
 import ./app { App }
 import ./climb { Command }
 import ./gauges
+import ./help
 import ./report
 import ./scene
 import ./station
@@ -12,50 +13,78 @@ const min_columns = 80
 const min_rows = 24
 const tick_time = 1s / station.ticks_per_second
 
-const controls: List<(Key, Command)> = [
-  (:right, :steer(:upstream)),
-  (:left, :steer(:downstream)),
-  (:up, :steer(:up)),
-  (:down, :steer(:down)),
-  (:char('d'), :steer(:upstream)),
-  (:char('a'), :steer(:downstream)),
-  (:char('w'), :steer(:up)),
-  (:char('s'), :steer(:down)),
-  (:char('f'), :burst(:sprint)),
-  (:char(' '), :burst(:leap)),
-]
+table command_for(key: Key) -> Command? {
+  :right or :char('d') => :steer(:upstream)
+  :left or :char('a')  => :steer(:downstream)
+  :up or :char('w')    => :steer(:up)
+  :down or :char('s')  => :steer(:down)
+  :char('f')           => :burst(:sprint)
+  :char(' ')           => :burst(:leap)
+  else                 => none
+}
+
+pub fn fresh_seed() -> u32 { u32(Random.below(1_000_000)) }
 
 // This runs again after every key or timer, so change the state only inside a handler, such as
-// `if ui.is_pressed(…)` or `if ui.every(…)`.
+// `if ui.every(…)`.
 pub fn show(edit app: App) {
   ui.with_size((columns, rows) => {
     // Time stands still on a screen that could hide an announcement.
     if columns < min_columns or rows < min_rows {
-      ui.text("Paused. This game needs {min_columns} columns and {min_rows} rows. Press q to quit.")
-    } else if app.climb.ending() is not none {
-      page(report.size, (edit frame) => report.draw(edit frame, app.climb))
-      line(gauges.keys_row([("Q", "quit")]))
+      app.pause()
+      ui.text("This game needs {min_columns} columns and {min_rows} rows. Press Q to quit.")
     } else {
-      play(edit app)
+      show_screen(edit app)
     }
   })
 
-  if ui.is_pressed(:char('q')) { ui.quit() }
+  ui.intercept_keys(event => {
+    :key(key, :plain) = event else return false
+    handle_key(edit app, if key is :char(char) { :char(char.lower_ascii()) } else { key })
+    true
+  })
 }
 
-fn play(edit app: App) {
-  for (key, command) in controls {
-    if ui.is_pressed(key) { app.obey(command) }
+// Q is next to the steering keys, so during a run it only pauses. Space leaps, so it doesn't
+// dismiss the report.
+fn handle_key(edit app: App, key: Key) {
+  match (app.screen, key) {
+    (:playing, :char('p') | :char('q') | :escape) => app.pause()
+    (:playing, _) => if command_for(key) is some(command) { app.obey(command) }
+    (_, :char('q')) => ui.quit()
+    (:title | :paused, :enter | :char(' ') | :char('p')) => app.resume()
+    (:paused | :report, :char('r')) => app.restart(app.seed)
+    (:report, :enter) => app.restart(fresh_seed())
+    else => {}
   }
-
-  if ui.every("tick", tick_time) { app.tick() }
-
-  line(gauges.place_row(app.climb))
-  line(gauges.station_row(app.climb.station, app.climb.ticks))
-  ui.canvas((edit frame) => scene.draw(edit frame, app.climb, app.camera))
-  line(gauges.body_row(app.climb))
-  line(gauges.keys_row([("←↑↓→", "swim"), ("Space", "leap"), ("F", "sprint"), ("Q", "quit")]))
 }
+
+fn show_screen(edit app: App) {
+  match app.screen {
+    :title => {
+      page(help.size, help.draw)
+      keys([("Enter", "start"), ("Q", "quit")])
+    }
+    :paused => {
+      page(help.size, help.draw)
+      keys([("Paused.", ""), ("Enter", "go on"), ("R", "start over"), ("Q", "quit")])
+    }
+    :report => {
+      page(report.size, (edit frame) => report.draw(edit frame, app.climb))
+      keys([("Enter", "new run"), ("R", "same turbines again (seed {app.seed})"), ("Q", "quit")])
+    }
+    :playing => {
+      if ui.every("tick", tick_time) { app.tick() }
+      line(gauges.place_row(app.climb))
+      line(gauges.station_row(app.climb.station, app.climb.ticks))
+      ui.canvas((edit frame) => scene.draw(edit frame, app.climb, app.camera))
+      line(gauges.body_row(app.climb))
+      keys([("←↑↓→", "swim"), ("Space", "leap"), ("F", "sprint"), ("P", "pause and help")])
+    }
+  }
+}
+
+fn keys(pairs: [(Str, Str)]) { line(gauges.keys_row(pairs)) }
 
 // Draws something of a fixed size in the middle of the screen.
 fn page(size: (Int, Int), draw: fn(edit Frame)) {

@@ -2,9 +2,11 @@
 
 type Player { app: App, session: ui.Session }
 
+// A player who has just started a run.
 fn Player.new() -> Player {
   var player = Player { app: App.new(1), session: ui.Session.new((80, 24)) }
   _ = player.screen()
+  player.press("\r")
   player
 }
 
@@ -28,6 +30,7 @@ fn Player.wait(edit self, ticks: Int) {
 test "the arrows and WASD steer" {
   (keys, x, y) = each(
     ("d", 281, 0),
+    ("D", 281, 0),
     ("\x1b[C", 281, 0),
     ("a", -280, 0),
     ("\x1b[D", -280, 0),
@@ -79,7 +82,47 @@ test "the game waits while the screen is too small" {
   player.wait(10)
   expect player.app.climb.ticks == 0
   player.session.resize((200, 60))
-  _ = player.screen()
+  expect player.screen().contains("Paused")
+  player.press("\r")
   player.wait(10)
   expect player.app.climb.ticks == 10
+}
+
+test "nothing happens until the player starts" {
+  var player = Player { app: App.new(1), session: ui.Session.new((80, 24)) }
+  player.wait(10)
+  expect player.screen().contains("UP THE FISH LADDER") and player.app.climb.ticks == 0
+}
+
+test "a pause stops the run, and takes it up where it was" {
+  var player = Player.new()
+  player.wait(5)
+  player.press(each("p", "q", "\x1b"))
+  player.press("f")
+  player.wait(10)
+  expect player.screen().contains("Paused") and not player.session.has_quit()
+  player.press("p")
+  player.wait(1)
+  expect player.app.climb.ticks == 6 and player.app.climb.fish.burst is none
+}
+
+fn Player.starve(edit self) {
+  while @app.screen is :playing { @app.tick() }
+}
+
+test "the report stays up while the player is still pressing the game's keys" {
+  var player = Player.new()
+  player.starve()
+  player.press(" fwasd\x1b[C")
+  expect player.screen().contains("Where her fat went") and player.screen().contains("seed 1)")
+}
+
+test "R runs the same turbines again, and Enter draws new ones" {
+  (key, seed) = each(("r", 1), ("\r", 77))
+  Random.below.answer_next(77)
+  var player = Player.new()
+  player.starve()
+  player.press(key)
+  expect player.app.screen is :playing and player.app.seed == seed
+  expect player.app.climb.ticks == 0 and player.app.climb.body.fat == 125_000
 }

@@ -1,0 +1,55 @@
+// The page that's shown before a run, and while one is paused.
+import extra/tui { Frame, Style }
+import ./gauges { faint, run, strong }
+import ./scene
+
+pub const size = (74, 22)
+
+const pool: List<Text> = [
+  "                                                 .  -  .                 ",
+  "                                              '    ░▒▒██~~~~~~~~~~~~~~~~~",
+  "██~~~~~~~~~~~~~~~~~~~~~~~~~~~~~~~~~~~~~~~~~~~~~~~~~~~~██                 ",
+  "██  slack      ‹    ‹    ‹    ‹       upwelling slack ██   the next pool ",
+  "██  corner    ›   eddy   ›   ›  ><(°>  o O o          ██                 ",
+  "██          ‹    ‹    ‹    ‹   «   jet  «  «  «  « opening               ",
+  "█████████████████████████████████████████████████████████████████████████",
+]
+
+const advice: List<(Text, Text)> = [
+  ("Arrows, WASD", "Swim. Let go, and she holds still against the current."),
+  ("Space", "Leap. Start deep, and break the surface in the upwelling."),
+  ("F", "Sprint ahead, as through the opening. Press again for more."),
+]
+
+const rules: List<Text> = [
+  "She pays for speed through the water, so even holding still in a jet is",
+  "costly. Rest in slack water, or ride an eddy, and her sprint comes back.",
+  "Her fat never does, and what's left at the lake becomes eggs.",
+  "",
+  "When the turbines start, the upwellings lift higher and the jets run",
+  "harder. The station gives five seconds' warning of every change.",
+]
+
+pub fn draw(edit frame: Frame) {
+  frame.put_row(0, 0, [
+    run("UP THE FISH LADDER", Style { color: scene.salmon, bold: true }),
+    run("   Take a salmon up eight pools and past the dam.", faint),
+  ])
+  for row, line in pool {
+    for column, char in line.char_list() {
+      frame.put(
+        column,
+        2 + row,
+        "{char}",
+        if char == '█' { faint } else { Style { color: :numbered(75) } },
+      )
+    }
+  }
+
+  frame.put(32, 6, "><(°>", Style { color: scene.salmon, bold: true })
+  for row, (keys, effect) in advice {
+    frame.put_row(0, 10 + row, [run(keys.pad_end(14), strong), run(effect)])
+  }
+
+  for row, line in rules { frame.put(0, 15 + row, line, Style {}) }
+}
