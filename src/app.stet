@@ -10,6 +10,7 @@ pub type App {
   pub readonly climb: Climb,
   pub readonly camera: Vector,
   pub readonly screen: Screen = :title,
+  pub readonly shows_guide: Bool = true,
 }
   claim (@screen is :report) == (@climb.ending() is not none)
 
@@ -17,7 +18,9 @@ pub fn App.new(seed: u32) -> App {
   App { seed, climb: Climb.new(seed), camera: scene.center_of(0) }
 }
 
-pub fn App.restart(edit self, seed: u32) { self = App { ..App.new(seed), screen: :playing } }
+pub fn App.restart(edit self, seed: u32) {
+  self = App { ..App.new(seed), screen: :playing, shows_guide: @shows_guide }
+}
 
 pub fn App.resume(edit self) {
   if @screen is :title | :paused { @screen = :playing }
@@ -26,6 +29,8 @@ pub fn App.resume(edit self) {
 pub fn App.pause(edit self) {
   if @screen is :playing { @screen = :paused }
 }
+
+pub fn App.toggle_guide(edit self) { @shows_guide = not @shows_guide }
 
 pub fn App.obey(edit self, command: Command) { @climb.obey(command) }
 

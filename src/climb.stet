@@ -110,6 +110,21 @@ fn expense_at(position: Vector, activity: Activity) -> Expense {
   }
 }
 
+pub data Forecast { path: List<Vector>, clears_wall: Bool }
+
+// Where a leap that began now would go. It's played out on a copy of the run, so it allows for the
+// fish's strength and for any change in the flow.
+pub fn Climb.forecast_leap(self) -> Forecast {
+  var trial = copy self, path = List<Vector>()
+  trial.obey(:burst(:leap))
+  while trial.activity() is :leaping and trial.ending() is none {
+    trial.tick()
+    path.push(trial.fish.position)
+  }
+
+  Forecast { path, clears_wall: trial.routes.get(@level()) == :over }
+}
+
 // Only a fish that reaches the lake lays any.
 pub fn Climb.eggs(self) -> Size {
   if @ending() == :reached_lake { body.eggs_from(@body.fat) } else { 0 }

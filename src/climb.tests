@@ -88,3 +88,18 @@ test "no flailing strands the fish in the air, or loses track of its route" (see
       or climb.fish.position.y < ladder.surface_at(climb.fish.position.x)
   }
 }
+
+test "a leap goes just where its forecast said" {
+  var climb = Climb.new(1)
+  (from_wall, clears_wall) = each((1600, true), (3000, false), (400, false))
+  pilot.swim_to(edit climb, pilot.spot(0, from_wall, 750))
+  forecast = climb.forecast_leap()
+  climb.obey(:burst(:leap))
+  for point in forecast.path {
+    climb.tick()
+    expect climb.fish.position == point
+  }
+
+  expect climb.fish.flight is none and forecast.path.any(point => point.y > 0)
+  expect forecast.clears_wall == clears_wall and (climb.level() == 1) == clears_wall
+}

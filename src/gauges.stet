@@ -93,7 +93,10 @@ pub fn body_row(climb: Climb) -> List<Run> {
     :numbered(203)
   }
 
-  effort = "  {climb.activity().label} {speed_text(speed)} m/s"
+  effort = match climb.fish.flight {
+    some(_) => "  In the air"
+    none => "  {climb.activity().label} {speed_text(speed)} m/s"
+  }
 
   [run(" Fat ")]
     + bar(fat, body.full_fat, 14, scene.salmon)

@@ -19,6 +19,7 @@ const advice: List<(Text, Text)> = [
   ("Arrows, WASD", "Swim. Let go, and she holds still against the current."),
   ("Space", "Leap. Start deep, and break the surface in the upwelling."),
   ("F", "Sprint ahead, as through the opening. Press again for more."),
+  ("G", "Hide the guide, which turns to ●●● when a leap would clear."),
 ]
 
 const rules: List<Text> = [

@@ -49,7 +49,7 @@ fn can_leap(climb: Climb, pool: ladder.Pool) -> Bool {
   climb.body.strength >= 400 and (pool.wall_height <= 600 or will_hold(climb, 2))
 }
 
-// Rests beneath the wall if it has to, and swims toward the upwelling until a leap would clear it.
+// Rests beneath the wall if it has to, and swims toward the upwelling until the guide says to leap.
 pub fn go_over(edit climb: Climb) {
   level = climb.level()
   pool = ladder.pools[level]
@@ -60,9 +60,7 @@ pub fn go_over(edit climb: Climb) {
 
   swim_to(edit climb, spot(level, pool.upwelling_at + 1000, 750))
   while climb.fish.position.x < spot(level, pool.upwelling_at, 0).x and climb.ending() is none {
-    var attempt = copy climb
-    leap(edit attempt)
-    if attempt.level() > level { return leap(edit climb) }
+    if climb.forecast_leap().clears_wall { return leap(edit climb) }
     climb.obey(:steer(:upstream))
     climb.tick()
   }

@@ -2,7 +2,7 @@
 import random
 import extra/tui { Color, Frame, Style }
 import ./body
-import ./climb { Climb }
+import ./climb { Climb, Forecast }
 import ./current
 import ./ladder
 import ./station { Flow }
@@ -35,7 +35,7 @@ fn Viewport.cell_of(self, point: Vector) -> (Int, Int) {
   (point.x.floor_div(cell_size.x) - @corner.x, @corner.y - point.y.floor_div(cell_size.y))
 }
 
-pub fn draw(edit frame: Frame, climb: Climb, camera: Vector) {
+pub fn draw(edit frame: Frame, climb: Climb, camera: Vector, shows_guide: Bool) {
   corner = Vector {
     x: camera.x.floor_div(cell_size.x) - frame.columns / 2,
     y: camera.y.floor_div(cell_size.y) + frame.rows / 2 - 1,
@@ -55,6 +55,7 @@ pub fn draw(edit frame: Frame, climb: Climb, camera: Vector) {
     if level < ladder.pool_count { draw_overflow(edit frame, viewport, level) }
   }
 
+  if shows_guide and is_lining_up(climb) { draw_guide(edit frame, viewport, climb.forecast_leap()) }
   draw_fish(edit frame, viewport, climb)
 }
 
@@ -173,6 +174,28 @@ fn draw_overflow(edit frame: Frame, viewport: Viewport, level: ladder.Level) {
     viewport.mark(edit frame, column, row, ["·", "░", "▒", "▓"][foam], Style {
       color: :numbered(153),
     })
+  }
+}
+
+// Whether the fish is in the upstream half of a pool, and not in a sprint or a leap already.
+fn is_lining_up(climb: Climb) -> Bool {
+  climb.level() < ladder.pool_count
+    and ladder.wall_face / 2 < ladder.along_pool(climb.fish.position.x) < ladder.wall_face - 600
+    and climb.activity() is not :leaping | :sprinting
+}
+
+fn draw_guide(edit frame: Frame, viewport: Viewport, forecast: Forecast) {
+  (glyph, color) = if forecast.clears_wall {
+    ("●", Color.numbered(120))
+  } else {
+    ("×", Color.numbered(246))
+  }
+
+  for point in forecast.path {
+    (column, row) = viewport.cell_of(point)
+    if point.y > ladder.surface_at(point.x) {
+      viewport.mark(edit frame, column, row, glyph, Style { color })
+    }
   }
 }
 

@@ -2,7 +2,7 @@ import ./pilot
 
 fn picture(climb: Climb) -> List<Text> {
   var frame = Frame.new((80, 20))
-  draw(edit frame, climb, center_of(climb.level()))
+  draw(edit frame, climb, center_of(climb.level()), shows_guide: true)
   frame.text().lines().map(line => "{line.pad_end(80)}")
 }
 

@@ -50,6 +50,7 @@ pub fn show(edit app: App) {
 fn handle_key(edit app: App, key: Key) {
   match (app.screen, key) {
     (:playing, :char('p') | :char('q') | :escape) => app.pause()
+    (:playing, :char('g')) => app.toggle_guide()
     (:playing, _) => if command_for(key) is some(command) { app.obey(command) }
     (_, :char('q')) => ui.quit()
     (:title | :paused, :enter | :char(' ') | :char('p')) => app.resume()
@@ -77,9 +78,15 @@ fn show_screen(edit app: App) {
       if ui.every("tick", tick_time) { app.tick() }
       line(gauges.place_row(app.climb))
       line(gauges.station_row(app.climb.station, app.climb.ticks))
-      ui.canvas((edit frame) => scene.draw(edit frame, app.climb, app.camera))
+      ui.canvas((edit frame) => scene.draw(edit frame, app.climb, app.camera, app.shows_guide))
       line(gauges.body_row(app.climb))
-      keys([("←↑↓→", "swim"), ("Space", "leap"), ("F", "sprint"), ("P", "pause and help")])
+      keys([
+        ("←↑↓→", "swim"),
+        ("Space", "leap"),
+        ("F", "sprint"),
+        ("G", "leap guide"),
+        ("P", "pause and help"),
+      ])
     }
   }
 }

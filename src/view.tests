@@ -126,3 +126,18 @@ test "R runs the same turbines again, and Enter draws new ones" {
   expect player.app.screen is :playing and player.app.seed == seed
   expect player.app.climb.ticks == 0 and player.app.climb.body.fat == 125_000
 }
+
+test "a player who follows the guide clears the first wall, and G hides it" {
+  var player = Player.new()
+  while not player.screen().contains("●") {
+    expect player.app.climb.ticks < 100
+    player.press("d")
+    player.wait(1)
+  }
+
+  player.press("g")
+  expect not player.screen().contains("●")
+  player.press(" ")
+  player.wait(40)
+  expect player.screen().contains("Alder Pool")
+}
