@@ -1,6 +1,5 @@
 // What the fish has to spend: fat, which only falls, and sprint strength, which comes back with
 // rest. A speed here is always a speed through the water.
-import ./station { ticks_per_second }
 
 pub const full_fat = 125_000
 pub const full_strength = 1000
@@ -10,8 +9,8 @@ pub const max_eggs = 5000
 pub const resting_speed = 15
 pub const sustained_speed = 60
 
-// From empty to full takes ten seconds.
-const recovery = full_strength / (10 * ticks_per_second)
+// The strength that a tick of rest brings back.
+const recovery = 4
 
 // The fat that a tick burns even at rest.
 const cost_of_living = 10
@@ -75,7 +74,7 @@ pub fn Body.exert(edit self, speed: Size?, expense: Expense) {
 fn strength_after(strength: Size, speed: Size) -> Size {
   if speed <= resting_speed { return min(strength + recovery, full_strength) }
   if speed <= sustained_speed { return strength }
-  max(strength - (speed - sustained_speed).ceil_div(4), 0)
+  max(strength - (speed - sustained_speed).ceil_div(2), 0)
 }
 
 pub fn eggs_from(fat: Size) -> Size {

@@ -1,3 +1,5 @@
+import ./station { ticks_per_second }
+
 const here = Expense { pool: 0, column: 1, row: 2, activity: :swimming }
 
 fn Body.keep_up(edit self, speed: Size?, seconds: Int) {
@@ -7,17 +9,19 @@ fn Body.keep_up(edit self, speed: Size?, seconds: Int) {
 expect cost(0) == 10 and cost(40) == 26 and cost(160) == 266
 expect eggs_from(full_fat) == 5000 and eggs_from(62_500) == 2500 and eggs_from(1) == 1
 
-test "two seconds at full speed use up the strength, and ten of rest bring it back, but no fat" {
+test "a second at full speed uses up the strength, and rest brings it back, but no fat" {
   var body = Body.new()
-  body.keep_up(160, 2)
-  expect body.strength == 0 and body.fat == full_fat - 40 * 266
-  body.keep_up(0, 10)
-  expect body.strength == full_strength and body.fat == full_fat - 40 * 266 - 200 * 10
+  body.keep_up(160, 1)
+  expect body.strength == 0 and body.fat == full_fat - 20 * 266
+  body.keep_up(0, 12)
+  expect body.strength == 960
+  body.keep_up(0, 1)
+  expect body.strength == full_strength and body.fat == full_fat - 20 * 266 - 260 * 10
 }
 
 test "steady swimming and flying neither tire nor refresh" {
   var body = Body.new()
-  body.keep_up(160, 1)
+  body.keep_up(110, 1)
   body.keep_up(each(resting_speed + 1, sustained_speed, none), 5)
   expect body.strength == 500
 }

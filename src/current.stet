@@ -33,7 +33,7 @@ pub fn at(point: Vector, flow: Flow) -> Vector {
   var total = Vector {}
   if level > 0 { total = intake(ladder.pools[level - 1], place) }
   if ladder.pools.get(level) is some(pool) {
-    total = total.plus(jet(pool, place)).plus(upwelling(pool, place)).plus(circulation(place))
+    total = total.plus(jet(pool, place)).plus(upwelling(pool, place)).plus(circulation(pool, place))
   }
 
   total.scaled(flow, 100)
@@ -70,8 +70,8 @@ fn upwelling(pool: Pool, place: Place) -> Vector {
 }
 
 // The water runs downstream at the surface, and comes back upstream beneath that.
-fn circulation(place: Place) -> Vector {
+fn circulation(pool: Pool, place: Place) -> Vector {
   surface_run = weighted(34, bump(place.along - 2500, 1600), bump(place.depth, 500))
-  return_flow = weighted(26, bump(place.along - 2600, 1700), bump(place.depth - 800, 400))
+  return_flow = weighted(pool.eddy, bump(place.along - 2600, 1700), bump(place.depth - 800, 400))
   Vector { x: return_flow - surface_run }
 }

@@ -30,7 +30,8 @@ test "the water wells up beneath each wall, and harder in a surge" {
 
 test "an eddy runs upstream between the surface and the jet" {
   level = each(0..ladder.pool_count)
-  expect current_in(level, 2600, 0, 100).x < 0 and current_in(level, 2600, 750, 100).x > 20
+  expect current_in(level, 2600, 0, 100).x < 0
+    and current_in(level, 2600, 800, 100).x == ladder.pools[level].eddy
 }
 
 test "the air and the open lake are still" {

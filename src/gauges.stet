@@ -45,7 +45,7 @@ pub fn place_row(climb: Climb) -> List<Run> {
   pool = ladder.pools.get(climb.level()) else return row + [run("  The lake", strong)]
   jet = speed_text(pool.jet * climb.station.flow / 100)
   row + [
-    run("  {pool.name}", strong),
+    run("  {pool.title}", strong),
     run(
       "  pool {climb.level() + 1} of {ladder.pool_count}   wall {pool.wall_height / 10} cm   jet {jet} m/s   {time_text(climb.ticks)}",
       faint,
@@ -76,9 +76,9 @@ fn announcement(notice: Notice, running: station.Turbines) -> Run {
   change = "to {station.flow_with(notice.turbines)}% in {seconds} s"
   style = Style { bold: true, reverse: true }
   if notice.turbines > running {
-    run(" ▲ SURGE {change}: better leaps, worse jets ", Style { ..style, color: amber })
+    run(" ▲ SURGE {change}: higher leaps, harder jets ", Style { ..style, color: amber })
   } else {
-    run(" ▼ EASING {change}: gentler jets, lower leaps ", Style { ..style, color: :numbered(80) })
+    run(" ▼ EASING {change}: lower leaps, softer jets ", Style { ..style, color: :numbered(80) })
   }
 }
 

@@ -16,20 +16,21 @@ const ramp_end = 3400
 // How far the middle of the fish stays from concrete.
 pub const clearance = Vector { x: 200, y: 100 }
 
-// `jet` and `upwelling` are the top speeds with the turbines off, and `upwelling_at` is measured
-// back from the wall.
-pub data Pool { name: Text, wall_height: Int, jet: Int, upwelling: Int, upwelling_at: Int }
+// `jet`, `eddy` and `upwelling` are top speeds with the turbines off, and `upwelling_at` is
+// measured back from the wall.
+pub table Pool | title: Str | wall_height: Int | jet: Int | eddy: Int | upwelling: Int
+    | upwelling_at: Int {
+  tailrace        | "Tailrace"        | 600  | 55 | 26 | 34 | 1000
+  alder_pool      | "Alder Pool"      | 600  | 85 | 22 | 30 | 1000
+  high_sill       | "High Sill"       | 800  | 55 | 12 | 28 | 1100
+  flume           | "The Flume"       | 600  | 95 | 18 | 20 | 1000
+  dam_corner      | "Dam Corner"      | 1000 | 60 | 24 | 34 | 1200
+  counting_window | "Counting Window" | 600  | 90 | 8  | 18 | 1100
+  cauldron        | "The Cauldron"    | 800  | 75 | 40 | 36 | 1200
+  top_gate        | "Top Gate"        | 1000 | 80 | 14 | 36 | 1100
+}
 
-pub const pools: List<Pool> = [
-  Pool { name: "Tailrace", wall_height: 600, jet: 55, upwelling: 34, upwelling_at: 1000 },
-  Pool { name: "Alder Pool", wall_height: 600, jet: 85, upwelling: 30, upwelling_at: 1000 },
-  Pool { name: "High Sill", wall_height: 800, jet: 55, upwelling: 28, upwelling_at: 1100 },
-  Pool { name: "The Flume", wall_height: 600, jet: 95, upwelling: 20, upwelling_at: 1000 },
-  Pool { name: "Dam Corner", wall_height: 1000, jet: 60, upwelling: 34, upwelling_at: 1200 },
-  Pool { name: "Counting Window", wall_height: 600, jet: 90, upwelling: 18, upwelling_at: 1100 },
-  Pool { name: "The Cauldron", wall_height: 800, jet: 75, upwelling: 36, upwelling_at: 1200 },
-  Pool { name: "Top Gate", wall_height: 1000, jet: 80, upwelling: 36, upwelling_at: 1100 },
-]
+pub const pools = Pool.all
 
 // A pool's position in `pools`, or `pool_count` for the lake.
 pub type Level = Int where 0 <= it <= pool_count
