@@ -49,6 +49,7 @@ pub fn cost(speed: Size) -> Size { cost_of_living + speed * speed / 100 }
 pub proof fn faster_never_costs_less(slow: Size, fast: Size) {
   require slow <= fast
   claim 0 < cost(slow) <= cost(fast)
+  claim if slow + 10 <= fast { cost(slow) < cost(fast) }
 }
 
 // Lives through one tick. `speed` is none in the air, which is neither effort nor rest.

@@ -57,13 +57,26 @@ pub fn Climb.tick(edit self) {
     @body.fat == max(old @body.fat - body.cost(@fish.swim.length()), 0)
   }
 
+  // To hold still in open water, it has to match the current.
+  claim if (old self).ending() is none
+      and old @fish.flight is none
+      and fish.is_open_water(
+        old @fish.position,
+        (old @fish.position).plus(@fish.swim.plus((old self).current())),
+      )
+      and @fish.position == old @fish.position {
+    @fish.swim.plus((old self).current()) == Vector {}
+  }
+
   // The current that helps a leap is the one at the place and the moment of takeoff.
   claim if old @fish.flight is none and @fish.flight is some(velocity) {
     velocity == @fish.swim.plus((old self).current())
   }
 
-  claim if @body.strength > old @body.strength {
-    old @fish.flight is none and @fish.swim.length() <= body.resting_speed
+  // Strength comes back exactly when it rests in the water.
+  claim if (old self).ending() is none and old @body.strength < body.full_strength {
+    (@body.strength > old @body.strength)
+      == (old @fish.flight is none and @fish.swim.length() <= body.resting_speed)
   }
 
   claim if (old self).ending() is none and old @fish.flight is none and old @body.strength == 0 {

@@ -2,7 +2,11 @@
 
 pub data Vector { x: Int = 0, y: Int = 0 }
 
-pub fn Vector.plus(self, other: Vector) -> Vector { Vector { x: @x + other.x, y: @y + other.y } }
+pub fn Vector.plus(self, other: Vector) -> Vector {
+  claim result.x == @x + other.x and result.y == @y + other.y
+
+  Vector { x: @x + other.x, y: @y + other.y }
+}
 
 pub fn Vector.minus(self, other: Vector) -> Vector { Vector { x: @x - other.x, y: @y - other.y } }
 
@@ -11,7 +15,11 @@ pub fn Vector.scaled(self, numerator: Int, denominator: Int) -> Vector {
 }
 
 // Rounded down.
-pub fn Vector.length(self) -> Size { (@x * @x + @y * @y).isqrt() }
+pub fn Vector.length(self) -> Size {
+  claim result * result <= @x * @x + @y * @y < (result + 1) * (result + 1)
+
+  (@x * @x + @y * @y).isqrt()
+}
 
 // Shortens the vector to `max_length` if it's longer, and keeps its direction.
 pub fn Vector.limited_to(self, max_length: Size) -> Vector {
