@@ -8,7 +8,12 @@ import ./ladder
 import ./station { Flow }
 import ./vector { Vector }
 
-const cell_size = Vector { x: 100, y: 200 }
+// How much of the world is needed to show a whole pool, and the leap out of it.
+const least_view = Vector { x: 6400, y: 4000 }
+
+// What a cell covers. Each height in the ladder is a whole number of rows at both sizes.
+const normal_cell = Vector { x: 100, y: 200 }
+const zoomed_cell = Vector { x: 50, y: 100 }
 
 const sky: Color = :numbered(233)
 const dam: Color = :numbered(235)
@@ -22,26 +27,35 @@ pub fn center_of(level: ladder.Level) -> Vector {
 }
 
 // `corner` is the cell of the world, counted up from its origin, that's at the frame's top left.
-data Viewport { corner: Vector, flow: Flow, ticks: Size }
+data Viewport { cell: Vector, corner: Vector, flow: Flow, ticks: Size }
 
 fn Viewport.point_at(self, column: Int, row: Int) -> Vector {
   Vector {
-    x: (@corner.x + column) * cell_size.x + cell_size.x / 2,
-    y: (@corner.y - row) * cell_size.y + cell_size.y / 2,
+    x: (@corner.x + column) * @cell.x + @cell.x / 2,
+    y: (@corner.y - row) * @cell.y + @cell.y / 2,
   }
 }
 
 fn Viewport.cell_of(self, point: Vector) -> (Int, Int) {
-  (point.x.floor_div(cell_size.x) - @corner.x, @corner.y - point.y.floor_div(cell_size.y))
+  (point.x.floor_div(@cell.x) - @corner.x, @corner.y - point.y.floor_div(@cell.y))
+}
+
+// Spare rows mostly go to the air, and spare columns never go past the ladder's closed end.
+fn viewport_for(frame: Frame, climb: Climb, camera: Vector) -> Viewport {
+  has_room =
+    frame.columns * zoomed_cell.x >= least_view.x and frame.rows * zoomed_cell.y >= least_view.y
+  cell = if has_room { zoomed_cell } else { normal_cell }
+  spare_rows = frame.rows - least_view.y / cell.y
+  corner = Vector {
+    x: max(camera.x.floor_div(cell.x) - frame.columns / 2, -ladder.wall_thickness / cell.x),
+    y: (camera.y + least_view.y / 2).floor_div(cell.y) - 1 + spare_rows * 2 / 3,
+  }
+
+  Viewport { cell, corner, flow: climb.station.flow, ticks: climb.ticks }
 }
 
 pub fn draw(edit frame: Frame, climb: Climb, camera: Vector, shows_guide: Bool) {
-  corner = Vector {
-    x: camera.x.floor_div(cell_size.x) - frame.columns / 2,
-    y: camera.y.floor_div(cell_size.y) + frame.rows / 2 - 1,
-  }
-
-  viewport = Viewport { corner, flow: climb.station.flow, ticks: climb.ticks }
+  viewport = viewport_for(frame, climb, camera)
   for row in 0..frame.rows {
     for column in 0..frame.columns {
       (glyph, style) = viewport.scenery(viewport.point_at(column, row))
@@ -64,8 +78,8 @@ pub const eighths: [Str; 9] = [" ", "▁", "▂", "▃", "▄", "▅", "▆", "�
 
 // What's in the cell whose middle is `point`, leaving out what moves through it.
 fn Viewport.scenery(self, point: Vector) -> (Str, Style) {
-  bottom = point.y - cell_size.y / 2
-  rock = ((ladder.floor_at(point.x) - bottom) * 8 / cell_size.y).clamp(0, 8)
+  bottom = point.y - @cell.y / 2
+  rock = ((ladder.floor_at(point.x) - bottom) * 8 / @cell.y).clamp(0, 8)
   if rock == 8 or point.x < 0 { return ("█", Style { color: bedrock }) }
   if ladder.touches_wall(point) { return ("█", Style { color: concrete }) }
 
@@ -76,7 +90,7 @@ fn Viewport.scenery(self, point: Vector) -> (Str, Style) {
 
   background = backdrop(point)
   if bottom != surface { return (" ", Style { background }) }
-  below = Vector { x: point.x, y: surface - cell_size.y / 2 }
+  below = Vector { x: point.x, y: surface - @cell.y / 2 }
   (eighths[@wave_height(below)], Style { color: @water_color(below), background })
 }
 
@@ -113,7 +127,7 @@ fn Viewport.water_color(self, point: Vector) -> Color {
 
 // In eighths of a cell. Ripples run downstream, and the water heaps up over an upwelling.
 fn Viewport.wave_height(self, below: Vector) -> Int {
-  ripple = if (below.x / cell_size.x + @ticks / 4).floor_mod(7) < 3 { 2 } else { 1 }
+  ripple = if (below.x / @cell.x + @ticks / 4).floor_mod(7) < 3 { 2 } else { 1 }
   min(ripple + current.at(below, @flow).y / 12, 7)
 }
 
@@ -137,7 +151,8 @@ fn draw_specks(edit frame: Frame, viewport: Viewport, level: ladder.Level) {
     x = level * ladder.pool_length + rng.below(ladder.pool_length)
     var point = Vector { x, y: rng.between(ladder.floor_at(x), ladder.surface(level)) }
     for _ in 0..clock % speck_lifetime { point = point.plus(current.at(point, viewport.flow)) }
-    if point.y >= ladder.surface_at(point.x) { continue }
+    is_clear = ladder.floor_at(point.x) + viewport.cell.y <= point.y < ladder.surface_at(point.x)
+    if not is_clear { continue }
 
     (glyph, color) = speck_look(current.at(point, viewport.flow))
     (column, row) = viewport.cell_of(point)
@@ -161,15 +176,16 @@ fn speck_look(velocity: Vector) -> (Str, Color) {
 fn draw_overflow(edit frame: Frame, viewport: Viewport, level: ladder.Level) {
   lip = Vector { x: level * ladder.pool_length + ladder.wall_face, y: ladder.surface(level + 1) }
   sheet = eighths[viewport.flow / 40 - 1]
-  for along in 0..ladder.wall_thickness by cell_size.x {
+  for along in 0..ladder.wall_thickness by viewport.cell.x {
     (column, row) = viewport.cell_of(lip.plus(Vector { x: along }))
     viewport.mark(edit frame, column, row, sheet, Style { color: :numbered(26) })
   }
 
   height = ladder.pools[level].wall_height
-  for out in 1..=6 {
-    drop = max(height * out * out / 36, 1)
-    (column, row) = viewport.cell_of(lip.minus(Vector { x: out * cell_size.x, y: drop }))
+  reach = 600 / viewport.cell.x
+  for out in 1..=reach {
+    drop = max(height * out * out / (reach * reach), 1)
+    (column, row) = viewport.cell_of(lip.minus(Vector { x: out * viewport.cell.x, y: drop }))
     foam = viewport.flow / 40 - 2 + (out - viewport.ticks / 2).floor_mod(2)
     viewport.mark(edit frame, column, row, ["·", "░", "▒", "▓"][foam], Style {
       color: :numbered(153),
@@ -199,6 +215,17 @@ fn draw_guide(edit frame: Frame, viewport: Viewport, forecast: Forecast) {
   }
 }
 
+table fish_sprite(is_large: Bool, faces_upstream: Bool, is_flicked: Bool) -> Str {
+  false | true  | false => "><(°>"
+  false | true  | true  => "}<(°>"
+  false | false | false => "<°)><"
+  false | false | true  => "<°)>\{"
+  true  | true  | false => "><(((((°>"
+  true  | true  | true  => "}<(((((°>"
+  true  | false | false => "<°)))))><"
+  true  | false | true  => "<°)))))>\{"
+}
+
 // Its tail beats faster the harder it swims, and it tilts when it rises or falls steeply.
 fn draw_fish(edit frame: Frame, viewport: Viewport, climb: Climb) {
   heading = climb.fish.flight else climb.fish.swim
@@ -210,21 +237,15 @@ fn draw_fish(edit frame: Frame, viewport: Viewport, climb: Climb) {
 
   is_flicked = climb.ticks / ticks_per_beat % 2 == 1
   faces_upstream = heading.x > -body.resting_speed or climb.fish.flight is not none
-  sprite = if faces_upstream {
-    if is_flicked { "}<(°>" } else { "><(°>" }
-  } else if is_flicked {
-    "<°)>\{"
-  } else {
-    "<°)><"
-  }
-
+  sprite = fish_sprite(viewport.cell == zoomed_cell, faces_upstream, is_flicked).char_list()
+  middle = sprite.size / 2
   tail_drop = if heading.y.abs() > 90 { heading.y.sign() } else { 0 }
 
   (column, row) = viewport.cell_of(climb.fish.position)
-  for at, char in sprite.char_list() {
-    is_tail = if faces_upstream { at < 2 } else { at > 2 }
+  for at, char in sprite {
+    is_tail = if faces_upstream { at < middle } else { at > middle }
     char_row = if is_tail { row + tail_drop } else { row }
-    viewport.mark(edit frame, column - 2 + at, char_row, "{char}", Style {
+    viewport.mark(edit frame, column - middle + at, char_row, "{char}", Style {
       color: salmon,
       bold: true,
     })

@@ -10,7 +10,7 @@ fn char_at(lines: [Text], column: Int, row: Int) -> Char { lines[row].char_list(
 
 test "the first wall rises three rows above the water, and has three open rows at its foot" {
   lines = picture(Climb.new(1))
-  expect List.filled_by(20, row => row).filter(row => char_at(lines, 67, row) == '█')
+  expect List.filled_by(20, row => row).filter(row => char_at(lines, 57, row) == '█')
     == [3, 4, 5, 6, 7, 8, 9, 10, 11, 15, 16, 17, 18, 19]
 }
 
@@ -42,4 +42,11 @@ test "the specks move, and show more fast water in a surge" {
   pilot.wait_until(edit climb, now => now.station.flow == 180)
   surge = picture(climb).join("\n")
   expect calm.contains("‹") and calm.contains("›") and surge.count("«") > calm.count("«")
+}
+
+test "a frame with room for it gets a picture twice the size" {
+  (size, fish) = each(((128, 40), "><(((((°>"), ((127, 40), "><(°>"), ((128, 39), "><(°>"))
+  var frame = Frame.new(size)
+  draw(edit frame, Climb.new(1), center_of(0), shows_guide: true)
+  expect frame.text().contains(fish)
 }
