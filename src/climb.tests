@@ -89,13 +89,15 @@ test "no flailing strands the fish in the air, or loses track of its route" (see
   }
 }
 
-test "a leap goes just where its forecast said" {
+test "a leap goes just where its forecast said, unless the fish turns back" {
   var climb = Climb.new(1)
   (from_wall, clears_wall) = each((1600, true), (3000, false), (400, false))
   pilot.swim_to(edit climb, pilot.spot(0, from_wall, 750))
   forecast = climb.forecast_leap()
   climb.obey(:burst(:leap))
+  held_key = each(Direction.up, Direction.down, Direction.upstream)
   for point in forecast.path {
+    climb.obey(:steer(held_key))
     climb.tick()
     expect climb.fish.position == point
   }

@@ -114,7 +114,11 @@ fn Fish.swim_on(edit self, current: Vector, has_strength: Bool) {
 }
 
 fn Fish.wanted_swim(self, current: Vector, has_strength: Bool) -> Vector {
-  if @burst is some(burst) { return burst.swim.plus(Vector { y: @upward.velocity / 2 }) }
+  // A sprint can be aimed a little, to find an opening, but a leap can't.
+  if @burst is some(burst) {
+    return burst.swim.plus(Vector { y: if burst is :sprint { @upward.velocity / 2 } else { 0 } })
+  }
+
   over_ground = Vector { x: @across.velocity, y: @upward.velocity }
   over_ground.minus(current).limited_to(if has_strength { steering_speed } else { sustained_speed })
 }
