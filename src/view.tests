@@ -1,4 +1,5 @@
 // A Session runs the view with no terminal.
+import ./ladder
 
 type Player { app: App, session: ui.Session }
 
@@ -140,4 +141,33 @@ test "a player who follows the guide clears the first wall, and G hides it" {
   player.press(" ")
   player.wait(40)
   expect player.screen().contains("Alder Pool")
+}
+
+// She rides the eddy toward the upwelling and leaps when the guide says so. If it doesn't, she
+// waits in the corner by the wall until she's rested and the surge is on, and goes back to try
+// again.
+fn key_to_press(run: climb.Climb, screen: Str, edit is_backing_off: Bool) -> Str {
+  if screen.contains("●") { return " " }
+  position = run.fish.position
+  (along, depth) = (ladder.along_pool(position.x), ladder.surface_at(position.x) - position.y)
+  if along < 3200 { is_backing_off = false }
+  if along > 4800 and run.body.strength > 600 and run.station.flow == 180 { is_backing_off = true }
+  if run.activity() is :leaping { return "" }
+  if depth < 600 { return "s" }
+  if depth > 900 { return "w" }
+  if is_backing_off { "a" } else if along > 4800 { "" } else { "d" }
+}
+
+test "a whole run, played by its keys, keeps the fish in view and ends in the report" {
+  set_time_limit(120s)
+  var player = Player.new(), is_backing_off = false
+  player.session.resize(each((80, 24), (128, 44)))
+  while player.app.screen is :playing {
+    screen = player.screen()
+    expect screen.contains("°") and not screen.contains("…")
+    player.press(key_to_press(player.app.climb, screen, edit is_backing_off))
+    for _ in 0..3 { player.app.tick() }  // Drawing every tick would be slow.
+  }
+
+  expect player.screen().contains("She reached the lake") and player.screen().count("% over") == 8
 }
