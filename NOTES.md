@@ -16,3 +16,20 @@ SPEC.md is a brief, so these were decided without the owner.
 5. The flow never changes without five seconds' warning, and the warning is true.
 6. The map at the end accounts for all the fat that I burned, and more fat never means fewer eggs.
 7. I never end up inside the concrete, and the ladder can be climbed whatever the turbines do.
+
+## Other rules
+- She rests at 0.3 m/s through the water or less, and tires above 1.2 m/s. Full strength lasts about
+  a second of sprinting, and takes 12.5 seconds of rest to regain.
+- Effort grows with the square of her speed, on top of a cost of living. Doing nothing starves her
+  in 10:25. The air costs only that much, and isn't rest.
+- With strength, she can hold against 1.6 m/s, and without it 1.2 m/s. Faster water sweeps her back,
+  even through an opening into the pool below. The first pool's downstream end is closed.
+- Only a leap breaks the surface, and it always heads upstream. Up and down aim a sprint a little,
+  but not a leap. Turning back breaks off either one.
+- Gravity is about two thirds of Earth's. She bounces off a wall's face, and skids over its top.
+- No, one or two turbines give 100%, 140% or 180% of the flow. They change every 8 to 12 seconds,
+  and swing from none to both and back.
+- Eggs are in proportion to the fat that's left, up to 5,000. The run ends a meter into the lake,
+  and that meter counts toward the last pool on the map.
+- A terminal that's too small pauses the game, so that no notice can be missed.
+- Nothing is saved between runs.
