@@ -15,8 +15,9 @@ test "a jet fills each opening, and slows across the pool" {
 
 test "both top corners of each pool stay slack in a full surge" {
   level = each(0..ladder.pool_count)
+  from_wall = each(250, 4400, 4900)
   for depth in 0..=800 by 100 {
-    expect current_in(level, each(250, 4400, 4900), depth, 180).length() <= 2
+    expect current_in(level, from_wall, depth, 180).length() <= 2
   }
 }
 
