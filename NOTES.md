@@ -24,9 +24,11 @@ SPEC.md is a brief, so these were decided without the owner.
   in 10:25. The air costs only that much, and isn't rest.
 - With strength, she can hold against 1.6 m/s, and without it 1.2 m/s. Faster water sweeps her back,
   even through an opening into the pool below. The first pool's downstream end is closed.
-- Only a leap breaks the surface, and it always heads upstream. Up and down aim a sprint a little,
-  but not a leap. Turning back breaks off either one.
-- Gravity is about two thirds of Earth's. She bounces off a wall's face, and skids over its top.
+- Only a leap breaks the surface. It always aims upstream, though with no run-up she may still be
+  drifting back as she takes off. Up and down aim a sprint a little, but not a leap. Turning back
+  breaks off either one.
+- Gravity is about two thirds of Earth's. She bounces off a wall's face, and skids over its top at
+  0.8 m/s or more.
 - No, one or two turbines give 100%, 140% or 180% of the flow. They change every 8 to 12 seconds,
   and swing from none to both and back.
 - Eggs are in proportion to the fat that's left, up to 5,000. The run ends a meter into the lake,

@@ -89,6 +89,23 @@ test "no flailing strands the fish in the air, or loses track of its route" (see
   }
 }
 
+// With a delay of five ticks she lands on the wall at 2 mm a tick, and once took 20 seconds to
+// cross it.
+test "a hop that falls back onto a wall doesn't leave the fish lying there" {
+  delay = each(0..10)
+  var climb = Climb { ..Climb.new(1), fish: Fish.new(pilot.spot(1, 4700, 50)), routes: [:over] }
+  for _ in 0..20 {
+    climb.obey(:steer(:downstream))
+    climb.obey(:steer(:up))
+    climb.tick()
+  }
+
+  for _ in 0..delay { climb.tick() }
+  climb.obey(:burst(:leap))
+  climb.wait(2)
+  expect climb.fish.flight is none and climb.level() == if delay <= 5 { 0 } else { 1 }
+}
+
 test "a leap goes just where its forecast said, unless the fish turns back" {
   var climb = Climb.new(1)
   (from_wall, clears_wall) = each((1600, true), (3000, false), (400, false))

@@ -19,6 +19,9 @@ const gravity = 16
 // How far below the surface it stays, unless it's leaping.
 const least_depth = 50
 
+// The slowest that it skids over a wall. No key works there, so it mustn't take long.
+const least_skid = 40
+
 pub type Direction = upstream | downstream | up | down
 
 // The velocity through the water that a burst builds up to, and how long it lasts at most.
@@ -127,9 +130,11 @@ fn Fish.wanted_swim(self, current: Vector, has_strength: Bool) -> Vector {
 fn Fish.fly(edit self, velocity: Vector) {
   aim = @position.plus(velocity)
   @position = ladder.slide(@position, velocity)
-  next = Vector {
-    x: if @position.x == aim.x { velocity.x } else { -velocity.x / 4 },
-    y: if @position.y == aim.y { velocity.y - gravity } else { 0 },
+  across = if @position.x == aim.x { velocity.x } else { -velocity.x / 4 }
+  next = if @position.y == aim.y {
+    Vector { x: across, y: velocity.y - gravity }
+  } else {
+    Vector { x: if across > 0 { max(across, least_skid) } else { min(across, -least_skid) } }
   }
 
   if @position.y < ladder.surface_at(@position.x) {
