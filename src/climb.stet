@@ -88,8 +88,12 @@ pub fn Climb.tick(edit self) {
   if @ending() is not none { return }
   was_in_water = @fish.flight is none
   @fish.tick(@current(), @body.strength > 0)
-  speed = if was_in_water { some(@fish.swim.length()) } else { none }
-  @body.exert(speed, expense_at(@fish.position, @activity()))
+  if was_in_water {
+    @body.exert(@fish.swim.length(), expense_at(@fish.position, @activity()))
+  } else {
+    @body.exert(none, expense_at(@fish.position, :leaping))
+  }
+
   @station.tick()
   @ticks += 1
 

@@ -63,6 +63,20 @@ test "fat is put on the map where it's burned" {
     == Map.of_pairs([(Expense { pool: 2, column: 7, row: 1, activity: :resting }, 200)])
 }
 
+test "each tick in the air, up to the splash, costs the least and counts as leaping" {
+  var climb = Climb.new(1), airborne = 0
+  climb.obey(:burst(:leap))
+  pilot.wait_until(edit climb, now => now.fish.flight is not none)
+  (fat, strength) = (climb.body.fat, climb.body.strength)
+  while climb.fish.flight is not none {
+    climb.tick()
+    airborne += 1
+  }
+
+  expect airborne > 10 and climb.body.fat == fat - 10 * airborne and climb.body.strength == strength
+  expect climb.body.burned.all((expense, _) => expense.activity is :leaping)
+}
+
 test "a fish that never sets off starves, and lays nothing" {
   var climb = Climb.new(1)
   climb.wait(624)
