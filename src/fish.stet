@@ -49,8 +49,11 @@ pub type Fish {
 }
   claim ladder.fits_fish(@position)
 
+  // It's in flight exactly when it's out of the water.
+  claim (@flight is none) == (@position.y < ladder.surface_at(@position.x))
+
 pub fn Fish.new(position: Vector) -> Fish {
-  require ladder.fits_fish(position)
+  require ladder.fits_fish(position), position.y < ladder.surface_at(position.x)
 
   Fish { position }
 }
@@ -105,6 +108,8 @@ pub spec fn is_open_water(from: Vector, to: Vector) -> Bool {
 }
 
 fn Fish.swim_on(edit self, current: Vector, has_strength: Bool) {
+  proved require @flight is none
+
   if has_strength and @burst_ticks_left > 0 { @burst_ticks_left -= 1 } else { @burst = none }
   @swim = @swim.plus(@wanted_swim(current, has_strength).minus(@swim).limited_to(acceleration))
 

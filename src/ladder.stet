@@ -48,6 +48,10 @@ pub fn surface(level: Level) -> Int { surfaces[level] }
 pub fn surface_at(x: Int) -> Int { surface(level_at(x)) }
 
 pub fn floor_at(x: Int) -> Int {
+  // A pool is shallowest at its wall.
+  claim surface_at(x) - result >= depth_at_wall
+  claim if along_pool(x) >= wall_face { surface_at(x) - result == depth_at_wall }
+
   level = level_at(x)
   low = if level == 0 { -600 } else { surface(level - 1) }
   climbed = along_pool(x).clamp(ramp_start, ramp_end) - ramp_start
@@ -64,7 +68,21 @@ pub fn touches_wall(point: Vector, margin: Vector = Vector {}) -> Bool {
   lintel - margin.y <= point.y < surface(level + 1)
 }
 
+// Whether a fish here would be inside the wall that ends this pool, or too near it.
+spec fn is_blocked_by_wall(point: Vector, level: Int) -> Bool {
+  back = (level + 1) * pool_length
+  lintel = surface_at(back - 1) - depth_at_wall + opening_height
+  back - wall_thickness - clearance.x <= point.x < back + clearance.x
+    and lintel - clearance.y <= point.y < surface_at(back)
+}
+
 pub fn fits_fish(point: Vector) -> Bool {
+  // The closed end, the floor and each of the walls keep a fish out, and nothing else does.
+  claim result
+    == (point.x >= clearance.x
+      and point.y >= floor_at(point.x) + clearance.y
+      and every level in 0..pool_count { not is_blocked_by_wall(point, level) })
+
   point.y >= floor_at(point.x) + clearance.y and not touches_wall(point, clearance)
 }
 
