@@ -46,6 +46,10 @@ pub fn Body.new() -> Body {
 // The fat that a tick at this speed burns.
 pub fn cost(speed: Size) -> Size { cost_of_living + speed * speed / 100 }
 
+pub proof fn effort_grows_with_the_square_of_the_speed(speed: Size) {
+  claim (cost(speed) - cost(0)) * 100 <= speed * speed < (cost(speed) - cost(0) + 1) * 100
+}
+
 pub proof fn faster_never_costs_less(slow: Size, fast: Size) {
   require slow <= fast
   claim 0 < cost(slow) <= cost(fast)
@@ -81,6 +85,9 @@ fn strength_after(strength: Size, speed: Size) -> Size {
 pub fn eggs_from(fat: Size) -> Size {
   claim (result == 0) == (fat == 0)
   claim if fat <= full_fat { result <= max_eggs }
+
+  // They're in proportion to the fat, rounded up.
+  claim (result - 1) * full_fat < fat * 5000 <= result * full_fat
 
   fat.ceil_div(full_fat / max_eggs)
 }

@@ -30,6 +30,18 @@ pub type Climb {
 }
   claim every method { @body.fat <= old @body.fat }
 
+  // This makes the claims about a tick cover all that happens in a run.
+  claim every method except [tick] { is_same_moment(old self, self) }
+
+// Nothing differs but what the fish means to do.
+pub spec fn is_same_moment(before: Climb, after: Climb) -> Bool {
+  fish.has_same_motion(before.fish, after.fish)
+    and identical(after.body, before.body)
+    and identical(after.station, before.station)
+    and after.ticks == before.ticks
+    and after.routes == before.routes
+}
+
 pub fn Climb.new(seed: Int) -> Climb {
   Climb { fish: Fish.new(start), body: Body.new(), station: Station.new(seed) }
 }
@@ -40,6 +52,15 @@ pub fn Climb.level(self) -> ladder.Level { ladder.level_at(@fish.position.x) }
 pub fn Climb.current(self) -> Vector { current.at(@fish.position, @station.flow) }
 
 pub fn Climb.ending(self) -> Ending? {
+  claim (result == :starved) == (@body.fat == 0)
+
+  // The lake counts once the fish is in its water, a meter past the last wall.
+  claim (result == :reached_lake)
+    == (@body.fat > 0
+      and @fish.flight is none
+      and @level() == ladder.pool_count
+      and ladder.along_pool(@fish.position.x) >= 1000)
+
   if @body.fat == 0 { return :starved }
   if @fish.position.x >= finish_line and @fish.flight is none { :reached_lake } else { none }
 }
@@ -55,6 +76,11 @@ pub fn Climb.tick(edit self) {
   // The fish pays for its speed through the water, whatever its speed over the ground.
   claim if (old self).ending() is none and old @fish.flight is none {
     @body.fat == max(old @body.fat - body.cost(@fish.swim.length()), 0)
+  }
+
+  // The air costs no more than keeping still, and neither tires nor rests it.
+  claim if (old self).ending() is none and old @fish.flight is not none {
+    @body.fat == max(old @body.fat - body.cost(0), 0) and @body.strength == old @body.strength
   }
 
   // To hold still in open water, it has to match the current.
@@ -77,6 +103,12 @@ pub fn Climb.tick(edit self) {
   claim if (old self).ending() is none and old @body.strength < body.full_strength {
     (@body.strength > old @body.strength)
       == (old @fish.flight is none and @fish.swim.length() <= body.resting_speed)
+  }
+
+  // It's used up exactly when the fish swims faster than it can keep up.
+  claim if (old self).ending() is none and old @body.strength > 0 {
+    (@body.strength < old @body.strength)
+      == (old @fish.flight is none and @fish.swim.length() > body.sustained_speed)
   }
 
   claim if (old self).ending() is none and old @fish.flight is none and old @body.strength == 0 {
@@ -144,5 +176,15 @@ pub fn Climb.forecast_leap(self) -> Forecast {
 
 // Only a fish that reaches the lake lays any.
 pub fn Climb.eggs(self) -> Size {
+  claim (result > 0) == (@ending() == :reached_lake)
+  claim if result > 0 {
+    (result - 1) * body.full_fat < @body.fat * 5000 <= result * body.full_fat
+  }
+
   if @ending() == :reached_lake { body.eggs_from(@body.fat) } else { 0 }
+}
+
+pub proof fn a_fatter_finish_never_lays_fewer_eggs(leaner: Climb, fatter: Climb) {
+  require leaner.body.fat <= fatter.body.fat
+  claim if fatter.ending() is not none { leaner.eggs() <= fatter.eggs() }
 }

@@ -52,6 +52,13 @@ pub type Fish {
   // It's in flight exactly when it's out of the water.
   claim (@flight is none) == (@position.y < ladder.surface_at(@position.x))
 
+  // A key only changes what it means to do.
+  claim every pub method except [tick] { has_same_motion(old self, self) }
+
+pub spec fn has_same_motion(before: Fish, after: Fish) -> Bool {
+  after.position == before.position and after.swim == before.swim and after.flight == before.flight
+}
+
 pub fn Fish.new(position: Vector) -> Fish {
   require ladder.fits_fish(position), position.y < ladder.surface_at(position.x)
 
