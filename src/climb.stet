@@ -73,6 +73,8 @@ pub fn Climb.obey(edit self, command: Command) {
 }
 
 pub fn Climb.tick(edit self) {
+  spec water = current.at(old @fish.position, old @station.flow)
+
   // The fish pays for its speed through the water, whatever its speed over the ground.
   claim if (old self).ending() is none and old @fish.flight is none {
     @body.fat == max(old @body.fat - body.cost(@fish.swim.length()), 0)
@@ -86,17 +88,14 @@ pub fn Climb.tick(edit self) {
   // To hold still in open water, it has to match the current.
   claim if (old self).ending() is none
       and old @fish.flight is none
-      and fish.is_open_water(
-        old @fish.position,
-        (old @fish.position).plus(@fish.swim.plus((old self).current())),
-      )
+      and fish.is_open_water(old @fish.position, (old @fish.position).plus(@fish.swim.plus(water)))
       and @fish.position == old @fish.position {
-    @fish.swim.plus((old self).current()) == Vector {}
+    @fish.swim.plus(water) == Vector {}
   }
 
   // The current that helps a leap is the one at the place and the moment of takeoff.
   claim if old @fish.flight is none and @fish.flight is some(velocity) {
-    velocity == @fish.swim.plus((old self).current())
+    velocity == @fish.swim.plus(water)
   }
 
   // Strength comes back exactly when it rests in the water.
@@ -113,6 +112,13 @@ pub fn Climb.tick(edit self) {
 
   claim if (old self).ending() is none and old @fish.flight is none and old @body.strength == 0 {
     @fish.burst is none
+  }
+
+  // The clock and the station move on just once.
+  claim if (old self).ending() is none {
+    @ticks == old @ticks + 1
+      and station.keeps_its_word(old @station, @station)
+      and station.flow_follows_turbines(old @station, @station)
   }
 
   claim if (old self).ending() is not none { identical(self, old self) }

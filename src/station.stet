@@ -40,24 +40,36 @@ pub fn Station.new(seed: Int) -> Station {
 }
 
 pub fn Station.notice(self) -> Notice? {
+  // There are no false alarms, and no notice overlaps the change before it.
+  claim if result is some(notice) {
+    flow_with(notice.turbines) != @flow and @flow == flow_with(@turbines)
+  }
+
   if @ticks_to_change > warning_ticks { return none }
   Notice { turbines: @next, ticks_left: @ticks_to_change }
 }
 
-pub fn Station.tick(edit self) {
-  // A notice goes up a full five seconds ahead, counts down, and comes true when it runs out. The
-  // turbines change at no other time.
-  claim match (old self).notice() {
-    none => @turbines == old @turbines and (@notice() is none or @notice()?.ticks_left == 100)
-    some(notice) if notice.ticks_left == 1 => @turbines == notice.turbines and @notice() is none
-    some(notice) => @turbines == old @turbines
-      and @notice() == Notice { ..notice, ticks_left: notice.ticks_left - 1 }
+// What may happen in one tick. A notice goes up a full five seconds ahead, counts down, and comes
+// true when it runs out. The turbines change at no other time.
+pub spec fn keeps_its_word(before: Station, after: Station) -> Bool {
+  match before.notice() {
+    none => after.turbines == before.turbines
+      and (after.notice() is none or after.notice()?.ticks_left == 100)
+    some(notice) if notice.ticks_left == 1 =>
+      after.turbines == notice.turbines and after.notice() is none
+    some(notice) => after.turbines == before.turbines
+      and after.notice() == Notice { ..notice, ticks_left: notice.ticks_left - 1 }
   }
+}
 
-  // The flow only moves toward what the running turbines call for.
-  claim min(old @flow, flow_with(old @turbines))
-    <= @flow
-    <= max(old @flow, flow_with(old @turbines))
+// In one tick, the flow only moves toward what the running turbines call for.
+pub spec fn flow_follows_turbines(before: Station, after: Station) -> Bool {
+  goal = flow_with(before.turbines)
+  min(before.flow, goal) <= after.flow <= max(before.flow, goal)
+}
+
+pub fn Station.tick(edit self) {
+  claim keeps_its_word(old self, self) and flow_follows_turbines(old self, self)
 
   @flow += (flow_with(@turbines) - @flow).clamp(-flow_step, flow_step)
   @ticks_to_change -= 1

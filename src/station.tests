@@ -41,3 +41,18 @@ fn flows(seed: Int) -> List<Int> {
 }
 
 expect flows(7) == flows(7) and flows(7) != flows(8)
+expect flow_with(0) == 100 and flow_with(1) == 140 and flow_with(2) == 180
+
+test "the turbines change every 8 to 12 seconds, and swing from none to both and back" (seed: Int) {
+  var station = Station.new(seed), waited = 0, is_rising = true
+  for _ in 0..five_minutes {
+    before = station.turbines
+    station.tick()
+    waited += 1
+    expect waited <= 12 * 20
+    if station.turbines == before { continue }
+    expect waited >= 8 * 20 and (station.turbines > before) == is_rising
+    if station.turbines != 1 { is_rising = not is_rising }
+    waited = 0
+  }
+}
