@@ -85,6 +85,16 @@ pub fn Climb.tick(edit self) {
     @body.fat == max(old @body.fat - body.cost(0), 0) and @body.strength == old @body.strength
   }
 
+  // In open water, it moves by the velocity that it pays for, plus the current.
+  claim if (old self).ending() is none
+      and old @fish.flight is none
+      and fish.is_open_water(
+        old @fish.position,
+        (old @fish.position).plus(@fish.swim.plus(water)),
+      ) {
+    @fish.position == (old @fish.position).plus(@fish.swim.plus(water))
+  }
+
   // To hold still in open water, it has to match the current.
   claim if (old self).ending() is none
       and old @fish.flight is none
@@ -97,6 +107,8 @@ pub fn Climb.tick(edit self) {
   claim if old @fish.flight is none and @fish.flight is some(velocity) {
     velocity == @fish.swim.plus(water)
   }
+
+  claim if (old self).ending() is none { fish.flies_freely(old @fish, @fish) }
 
   // Strength comes back exactly when it rests in the water.
   claim if (old self).ending() is none and old @body.strength < body.full_strength {

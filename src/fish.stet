@@ -97,17 +97,21 @@ pub fn Fish.tick(edit self, current: Vector, has_strength: Bool) {
     velocity.x == @swim.x + current.x and velocity.y == @swim.y + current.y
   }
 
-  // From then on, only gravity and concrete act on it.
-  claim if old @flight is some(before) and ladder.fits_fish((old @position).plus(before)) {
-    @position == (old @position).plus(before)
-      and (@flight is none or @flight == Vector { x: before.x, y: before.y - gravity })
-  }
+  claim flies_freely(old self, self)
 
   // With no strength, there's no sprint or leap.
   claim if old @flight is none and not has_strength { @burst is none }
 
   if @flight is some(velocity) { @fly(velocity) } else { @swim_on(current, has_strength) }
   (@across, @upward) = (@across.aged(), @upward.aged())
+}
+
+// In the air, only gravity and concrete act on it.
+pub spec fn flies_freely(before: Fish, after: Fish) -> Bool {
+  if before.flight is some(velocity) and ladder.fits_fish(before.position.plus(velocity)) {
+    after.position == before.position.plus(velocity)
+      and if after.flight is some(next) { next.x == velocity.x and next.y == velocity.y - gravity }
+  }
 }
 
 pub spec fn is_open_water(from: Vector, to: Vector) -> Bool {

@@ -67,9 +67,34 @@ test "a fish with no strength doesn't sprint or leap" {
   expect fish.position == mid_pool
 }
 
-test "turning back breaks off a sprint" {
+test "a fish whose strength runs out slows to a pace that it can keep, whatever is pressed" {
+  var fish = Fish.new(Vector { x: 1500, y: -2000 })
+  (burst, direction) = (each(Burst.all), each(Direction.all))
+  jet = Vector { x: each(0, -100) }
+  fish.start(burst)
+  fish.swim_for(8, jet)
+  expect fish.swim.length() > 150
+  for tick in 0..30 {
+    fish.steer(direction)
+    fish.start(burst)
+    fish.tick(jet, has_strength: false)
+    expect fish.flight is none and (tick < 7 or fish.swim.length() <= 60)
+  }
+}
+
+test "up and down aim a sprint a little" {
   var fish = Fish.new(mid_pool)
+  (direction, y) = each((Direction.up, 20), (Direction.down, -20))
   fish.start(:sprint)
+  fish.swim_for(8, still)
+  fish.steer(direction)
+  fish.tick(still, true)
+  expect fish.swim == Vector { x: 160, y }
+}
+
+test "turning back breaks off a sprint or a leap" {
+  var fish = Fish.new(mid_pool)
+  fish.start(each(Burst.all))
   fish.steer(:downstream)
   expect fish.burst is none
 }
@@ -95,6 +120,21 @@ test "an upwelling carries a leap over a wall that the fish can't clear alone" {
 test "a leap needs a run-up" {
   expect leap_from(Vector { x: 1000, y: -50 }, still).0 < 150
   expect leap_from(Vector { x: 1000, y: -600 }, still).0 == 528
+}
+
+test "a fish that flies into a wall bounces back, and the splash slows it" {
+  var fish = Fish { position: Vector { x: 4950, y: 50 }, flight: Vector { x: 100, y: -24 } }
+  fish.tick(still, true)
+  expect fish.position == Vector { x: 4950, y: 26 } and fish.flight == Vector { x: -25, y: -40 }
+  fish.tick(still, true)
+  expect fish.flight is none and fish.swim == Vector { x: -12, y: -28 }
+}
+
+test "a fish skids off a wall within a second and a half, however slowly it landed" {
+  (x, speed, level) = each((5000, 1, 1), (5799, -1, 0))
+  var fish = Fish { position: Vector { x, y: 600 }, flight: Vector { x: speed } }
+  fish.swim_for(30, still)
+  expect fish.flight is none and ladder.level_at(fish.position.x) == level
 }
 
 test "keys do nothing in the air" {
