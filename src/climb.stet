@@ -126,6 +126,18 @@ pub fn Climb.tick(edit self) {
     @fish.burst is none
   }
 
+  // What it burns is recorded in the square where it is, and no other record changes.
+  claim every expense: Expense {
+    activity: Activity = if old @fish.flight is none { @activity() } else { :leaping }
+    added = if expense == expense_at(@fish.position, activity) {
+      old @body.fat - @body.fat
+    } else {
+      0
+    }
+
+    (@body.burned.get(expense) else 0) == ((old @body.burned).get(expense) else 0) + added
+  }
+
   // The clock and the station move on just once.
   claim if (old self).ending() is none {
     @ticks == old @ticks + 1
@@ -165,6 +177,8 @@ pub fn Climb.activity(self) -> Activity {
 fn expense_at(position: Vector, activity: Activity) -> Expense {
   claim 0 <= result.pool < ladder.pool_count
   claim 0 <= result.column < map_columns and 0 <= result.row < map_rows
+  claim result.pool == min(ladder.level_at(position.x), ladder.pool_count - 1)
+  claim result.activity == activity
 
   x = position.x.clamp(0, ladder.pool_count * ladder.pool_length - 1)
   depth = ladder.surface_at(x) - position.y

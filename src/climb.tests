@@ -63,6 +63,54 @@ test "fat is put on the map where it's burned" {
     == Map.of_pairs([(Expense { pool: 2, column: 7, row: 1, activity: :resting }, 200)])
 }
 
+test "a pool's map has eight equal columns, and four equal rows from the surface to the floor" {
+  pool = each(0..ladder.pool_count)
+  for along in 0..5600 by 50 {
+    x = pool * 5600 + along
+    surface = ladder.surface(pool)
+    depth = surface - ladder.floor_at(x)
+    for (percent, row) in [
+      (-50, 0),
+      (24, 0),
+      (26, 1),
+      (49, 1),
+      (51, 2),
+      (74, 2),
+      (76, 3),
+      (100, 3),
+    ] {
+      expect expense_at(Vector { x, y: surface - depth * percent / 100 }, :holding)
+        == Expense { pool, column: along / 700, row, activity: :holding }
+    }
+  }
+}
+
+// The lake's surface is a meter above the last pool's.
+test "the lake counts toward the last pool's last column, at the same height" {
+  (depth, row) = each((100, 0), (1000, 0), (2000, 2), (2500, 3))
+  expect expense_at(pilot.spot(ladder.pool_count, 4300, depth), :swimming)
+    == Expense { pool: 7, column: 7, row, activity: :swimming }
+}
+
+// At a depth of 500 she's in the slack corner, and at 1500 in the jet, which she can ride back.
+table activity_after(depth: Int, command: Command?) -> Activity {
+  500  | none                      => :resting
+  _    | none                      => :holding
+  1500 | some(:steer(:downstream)) => :resting
+  _    | some(:steer(_))           => :swimming
+  _    | some(:burst(:sprint))     => :sprinting
+  _    | some(:burst(:leap))       => :leaping
+}
+
+test "fat is put down to what the player is doing" (command: Command?) {
+  depth = each(500, 1500)
+  var climb = Climb { ..Climb.new(1), fish: Fish.new(pilot.spot(0, 300, depth)) }
+  if command is some(given) { climb.obey(given) }
+  for _ in 0..4 { climb.tick() }
+  expect climb.activity() == activity_after(depth, command)
+  expect climb.body.burned.all((expense, _) => expense.activity == climb.activity())
+}
+
 test "each tick in the air, up to the splash, costs the least and counts as leaping" {
   var climb = Climb.new(1), airborne = 0
   climb.obey(:burst(:leap))
