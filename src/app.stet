@@ -14,11 +14,18 @@ pub type App {
 }
   claim (@screen is :report) == (@climb.ending() is not none)
 
+  // Short of starting over, only the clock moves a run on.
+  claim every method except [tick, restart] { climb.is_same_moment(old @climb, @climb) }
+
 pub fn App.new(seed: u32) -> App {
+  claim result.seed == seed and identical(result.climb, Climb.new(seed))
+
   App { seed, climb: Climb.new(seed), camera: scene.center_of(0) }
 }
 
 pub fn App.restart(edit self, seed: u32) {
+  claim @seed == seed and identical(@climb, Climb.new(seed))
+
   self = App { ..App.new(seed), screen: :playing, shows_guide: @shows_guide }
 }
 
@@ -34,7 +41,19 @@ pub fn App.toggle_guide(edit self) { @shows_guide = not @shows_guide }
 
 pub fn App.obey(edit self, command: Command) { @climb.obey(command) }
 
+// A claim can't call a method that edits, so it calls this.
+fn a_tick_later(now: Climb) -> Climb {
+  var later = copy now
+  later.tick()
+  later
+}
+
 pub fn App.tick(edit self) {
+  claim identical(
+    @climb,
+    if old @screen is :playing { a_tick_later(old @climb) } else { old @climb },
+  )
+
   if @screen is not :playing { return }
   @climb.tick()
   if @climb.ending() is not none { @screen = :report }

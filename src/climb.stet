@@ -43,6 +43,8 @@ pub spec fn is_same_moment(before: Climb, after: Climb) -> Bool {
 }
 
 pub fn Climb.new(seed: Int) -> Climb {
+  claim identical(result.station, Station.new(seed))
+
   Climb { fish: Fish.new(start), body: Body.new(), station: Station.new(seed) }
 }
 

@@ -28,6 +28,10 @@ pub fn fresh_seed() -> u32 { u32(Random.below(1_000_000)) }
 // This runs again after every key or timer, so change the state only inside a handler, such as
 // `if ui.every(…)`.
 pub fn show(edit app: App) {
+  // Each beat of the timer is one tick at most, so a notice is never cut short.
+  claim App.tick.calls.size <= 1
+  claim before App.tick(_) { ui.every(_, 50ms) returned true }
+
   ui.with_size((columns, rows) => {
     // Time stands still on a screen that could hide an announcement.
     if columns < min_columns or rows < min_rows {
@@ -48,6 +52,10 @@ pub fn show(edit app: App) {
 // Q is next to the steering keys, so during a run it only pauses. Space leaps, so it doesn't
 // dismiss the report.
 fn handle_key(edit app: App, key: Key) {
+  // No key moves a run on, and none that's pressed during play throws it away.
+  claim climb.is_same_moment(old app.climb, app.climb)
+    or (old app.screen is :paused | :report and identical(app.climb, climb.Climb.new(app.seed)))
+
   match (app.screen, key) {
     (:playing, :char('p') | :char('q') | :escape) => app.pause()
     (:playing, :char('g')) => app.toggle_guide()
