@@ -137,11 +137,7 @@ test "a fish that never sets off starves, and lays nothing" {
 test "no flailing strands the fish in the air, or loses track of its route" (seed: Int) {
   var climb = Climb.new(seed), rng = random.new(seed), airborne = 0
   while climb.ending() is none {
-    if rng.chance(0.3) {
-      climb.obey(:steer(if rng.chance(0.5) { :upstream } else { Direction.all[rng.below(4)] }))
-    }
-
-    if rng.chance(0.02) { climb.obey(:burst(Burst.all[rng.below(2)])) }
+    pilot.flail(edit climb, edit rng)
     if rng.chance(0.002) { climb.wait(5) }
     climb.tick()
     airborne = if climb.fish.flight is none { 0 } else { airborne + 1 }

@@ -1,6 +1,8 @@
 // A player for the tests, who uses only the game's commands.
+import random
 import ./body
 import ./climb { Climb, Route }
+import ./fish { Burst, Direction }
 import ./ladder
 import ./station
 import ./vector { Vector }
@@ -34,6 +36,15 @@ pub fn swim_to(edit climb: Climb, goal: Vector) {
 
 pub fn wait_until(edit climb: Climb, is_ready: fn(Climb) -> Bool) {
   while not is_ready(climb) and climb.ending() is none { climb.tick() }
+}
+
+// Gives a tick's worth of random commands, which tend upstream.
+pub fn flail(edit climb: Climb, edit rng: random.Rng) {
+  if rng.chance(0.3) {
+    climb.obey(:steer(if rng.chance(0.5) { :upstream } else { Direction.all[rng.below(4)] }))
+  }
+
+  if rng.chance(0.02) { climb.obey(:burst(Burst.all[rng.below(2)])) }
 }
 
 // Whether the flow has settled at this setting, and will stay there for three seconds.

@@ -76,6 +76,20 @@ test "each change of the turbines is on the screen for the five seconds before i
   }
 }
 
+fn words_of(row: [Run]) -> Text { row.map(piece => piece.text).join("").trim() }
+
+test "the screen shows the gauges of the run that's being played" {
+  var player = Player.new()
+  player.press("f")
+  player.wait(145)  // A notice is up by now, whatever the seed.
+  (screen, run) = (player.screen(), player.app.climb)
+  lines = screen.lines()
+  expect run.station.notice() is not none
+  expect lines[0].trim() == words_of(gauges.place_row(run))
+  expect lines[1].trim() == words_of(gauges.station_row(run.station, run.ticks))
+  expect lines[22].trim() == words_of(gauges.body_row(run))
+}
+
 test "the game waits while the screen is too small" {
   var player = Player.new()
   player.session.resize(each((79, 24), (80, 23), (1, 1)))
