@@ -14,6 +14,11 @@ test "the ladder can be climbed by leaps alone, or by the openings alone" (
   expect done.routes == List.filled(ladder.pool_count, route)
 }
 
+test "the ladder can be climbed by any mix of the two" (seed: Int, routes: [Route; 8]) {
+  done = pilot.play_by(seed, routes)
+  expect done.ending() == :reached_lake and done.routes == routes
+}
+
 // The fat that two seconds of holding still cost at this spot in the first pool.
 fn cost_of_holding(from_wall: Int, depth: Int) -> Int {
   var climb = Climb { ..Climb.new(1), fish: Fish.new(pilot.spot(0, from_wall, depth)) }

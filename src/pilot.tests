@@ -106,6 +106,11 @@ pub fn go_under(edit climb: Climb) {
 
 // Plays a whole run, passing every wall the same way.
 pub fn play(seed: Int, route: Route) -> Climb {
+  play_by(seed, List.filled(ladder.pool_count, route))
+}
+
+// Plays a whole run, with a route for each wall.
+pub fn play_by(seed: Int, routes: [Route]) -> Climb {
   var climb = Climb.new(seed)
   while climb.ending() is none {
     if climb.level() == ladder.pool_count {
@@ -113,7 +118,7 @@ pub fn play(seed: Int, route: Route) -> Climb {
       climb.tick()
     } else {
       swim_to(edit climb, spot(climb.level(), 1900, 750))
-      if route is :over { go_over(edit climb) } else { go_under(edit climb) }
+      if routes[climb.level()] is :over { go_over(edit climb) } else { go_under(edit climb) }
     }
   }
 

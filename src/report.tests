@@ -1,3 +1,4 @@
+import random
 import ./climb { Route }
 import ./pilot
 
@@ -44,4 +45,85 @@ test "a fish that starved where it started has one hot square, and no eggs" {
   expect text.contains("ran out after 10:25, and she lays no eggs")
   expect text.lines()[map_bottom - 3].starts_with("    ·█······│")
   expect text.lines()[map_bottom].trim() == "100%"
+}
+
+// Where the first pool's top left square is. Each later pool is nine columns on and a row up.
+const first_square = (4, 10)
+
+table plain_shade(fat: Size) -> Char {
+  0           => '·'
+  1..=499     => '░'
+  500..=1249  => '▒'
+  1250..=3124 => '▓'
+  else        => '█'
+}
+
+// A share is rounded up or down, so that all of them come to 100.
+fn is_share_of(fat: Int, word: Str) -> Bool {
+  word == "{fat / 1250}%" or word == "{fat.ceil_div(1250)}%"
+}
+
+fn recorded(climb: Climb, is_wanted: fn(Expense) -> Bool) -> Size {
+  climb.body.burned.map((expense, fat) => if is_wanted(expense) { fat } else { 0 }).sum()
+}
+
+fn expect_true_map(climb: Climb) {
+  lines = text_of(climb).lines().map(line => line.pad_end(80).char_list())
+  for pool in 0..8 {
+    (left, top) = (first_square.0 + 9 * pool, first_square.1 - pool)
+    for row in 0..4 {
+      for column in 0..8 {
+        fat = recorded(climb, it => it.pool == pool and it.row == row and it.column == column)
+        expect lines[top + row][left + column] == plain_shade(fat)
+      }
+    }
+
+    caption = lines[top + 4][left..].map(char => "{char}").join("")
+    (share, route) = caption.trim().cut(' ')
+    expect is_share_of(recorded(climb, it => it.pool == pool), share)
+    expect route == climb.routes.get(pool)?.name
+  }
+}
+
+fn expect_true_account(climb: Climb) {
+  account = [
+    ("Resting", recorded(climb, it => it.activity is :resting)),
+    ("Holding still", recorded(climb, it => it.activity is :holding)),
+    ("Swimming", recorded(climb, it => it.activity is :swimming)),
+    ("Sprinting", recorded(climb, it => it.activity is :sprinting)),
+    ("Leaping", recorded(climb, it => it.activity is :leaping)),
+    ("Left over", climb.body.fat),
+  ]
+
+  text = text_of(climb)
+  for row, (label, fat) in account {
+    line = text.lines()[16 + row].trim()
+    expect line.starts_with(label) and line.words().any(word => is_share_of(fat, word))
+    expect line.count("█") == fat.ceil_div(2500)
+  }
+}
+
+test "each square, share and bar shows what a flailing fish burned there" (seed: Int) {
+  var climb = Climb.new(seed), rng = random.new(seed)
+  while climb.ending() is none {
+    pilot.flail(edit climb, edit rng)
+    climb.tick()
+  }
+
+  expect_true_map(climb)
+  expect_true_account(climb)
+}
+
+test "the report of a run that passed its walls both ways is true" {
+  routes: List<Route> = [:under, :over, :under, :over, :over, :over, :over, :under]
+  climb = pilot.play_by(each(1..4), routes)
+  expect climb.routes == routes
+  expect_true_map(climb)
+  expect_true_account(climb)
+
+  (eggs, time) = (climb.body.fat.ceil_div(25), gauges.time_text(climb.ticks))
+  text = text_of(climb)
+  expect text.lines()[0].trim()
+    == "She reached the lake in {time}, with {eggs.with_commas()} of her 5,000 eggs left to lay."
+  expect text.lines()[1].count("●") == eggs.ceil_div(100)
 }
