@@ -2,6 +2,7 @@
 import sockets { FakeSignals }
 import system { FakeEnv, FakeLog, FakeStdin, FakeStdout }
 import unix { FakeTerminal }
+import extra/tui
 
 with Env = FakeEnv.new(),
   Log = FakeLog.new(),
@@ -36,4 +37,36 @@ test "the terminal is put back after SIGTERM" {
 test "it says so if there's no terminal" {
   Terminal.attached = false
   expect main() == 1 and Log.lines.any(line => line.contains("can't use the terminal"))
+}
+
+// The station's row, 7.5 seconds into a run.
+fn first_notice() -> Text {
+  Stdin.after(1s, "\r")
+  Stdin.after(8520ms, "\x03")
+  expect main() == 130
+  (drawn, _) = Stdout.out.cut_bytes("\x1b[?1049l")  // This puts the shell's screen back.
+  var screen = tui.Pane.new(80, 24, 0)
+  _ = screen.push(drawn)
+  screen.frame(0).text().lines()[1]
+}
+
+// These seeds first change the turbines after 11, 9.1 and 9.25 seconds.
+test "--seed chooses the turbines' schedule" {
+  run_as_written()
+  (seed, notice) =
+    each(("0", "to 180% in 4 s"), ("7", "to 180% in 2 s"), ("4294967295", "to 140% in 2 s"))
+  Env.arguments = ["--seed", seed]
+  expect first_notice().contains(notice)
+}
+
+test "with no --seed, the schedule is drawn at random" {
+  run_as_written()
+  (seed, notice) = each((0, "to 180% in 4 s"), (7, "to 180% in 2 s"))
+  Random.below.answer_next(seed)
+  expect first_notice().contains(notice)
+}
+
+test "a seed that can't be used is refused before the game starts" {
+  Env.arguments = ["--seed", each("-1", "4294967296", "seven")]
+  expect main() == 2 and Stdout.out.is_empty()
 }
