@@ -50,3 +50,49 @@ test "a frame with room for it gets a picture twice the size" {
   draw(edit frame, Climb.new(1), center_of(0), shows_guide: true)
   expect frame.text().contains(fish)
 }
+
+// The background of each cell in a row.
+fn backgrounds(row: [tui.Run]) -> List<Color> {
+  row.flat_map(run => List.filled(run.text.char_count(), run.style.background))
+}
+
+test "the darkest water is just the water that's slack enough to rest in" {
+  (level, flow) = (each(0..ladder.pool_count), each(100, 180))
+  var climb = Climb.new(1), frame = Frame.new((80, 20))
+  pilot.wait_until(edit climb, now => now.station.flow == flow)
+  draw(edit frame, climb, center_of(level), shows_guide: false)
+
+  // Each cell is 100 by 200. The first pool is off center, since nothing lies behind it.
+  left = if level == 0 { 4 } else { 14 }
+  for row, runs in frame.runs()[6..15] {
+    for column, color in backgrounds(runs)[left..left + 52] {
+      water = current.at(pilot.spot(level, 5150 - 100 * column, 100 + 200 * row), flow)
+      expect (color == :numbered(17)) == (water.length() <= 15)
+    }
+  }
+}
+
+test "the fish is drawn where it is" {
+  var climb = Climb.new(1)
+  pilot.swim_to(edit climb, pilot.spot(0, each(800, 2500, 4000), each(200, 1400)))
+  position = climb.fish.position
+  (column, row) = (4 + position.x / 100, 5 - position.y.floor_div(200))
+  expect char_at(picture(climb), column, row) is '(' | ')'
+}
+
+test "the guide shows dots for a leap that will clear the wall, and crosses for one that won't" {
+  var climb = Climb.new(1), outcomes = Set<Bool>()
+  pilot.swim_to(edit climb, pilot.spot(0, 2400, 750))
+  while climb.fish.position.x < 4500 {
+    shown = picture(climb).join("\n")
+    var leaper = copy climb
+    pilot.leap(edit leaper)
+    has_cleared = leaper.level() == 1
+    expect shown.contains("●") == has_cleared and shown.contains("×") != has_cleared
+    outcomes.add(has_cleared)
+    climb.obey(:steer(:upstream))
+    climb.tick()
+  }
+
+  expect outcomes.size == 2
+}

@@ -1,4 +1,5 @@
 // A Session runs the view with no terminal.
+import random
 import ./ladder
 
 type Player { app: App, session: ui.Session }
@@ -184,4 +185,23 @@ test "a whole run, played by its keys, keeps the fish in view and ends in the re
   }
 
   expect player.screen().contains("She reached the lake") and player.screen().count("% over") == 8
+}
+
+test "random keys and resizes never hide the fish or a notice while the clock runs" (seed: Int) {
+  var player = Player.new(), rng = random.new(seed)
+  for _ in 0..25 {
+    if rng.chance(0.2) {
+      player.session.resize((rng.between(78, 100), rng.between(23, 30)))
+      player.press("\r")
+    }
+
+    player.press(["d", "d", "d", "f", "f", " ", "w", "a", "s"][rng.below(9)])
+    for _ in 0..rng.below(30) { player.app.tick() }
+    screen = player.screen()
+    if player.app.screen is :playing {
+      expect screen.contains("°")
+      expect (screen.contains("harder jets") or screen.contains("softer jets"))
+        == (player.app.climb.station.notice() is not none)
+    }
+  }
 }
