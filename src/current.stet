@@ -4,6 +4,7 @@
 //                               upwelling      #
 //           --> return flow -->    ^ ^         #
 //     <-- intake      <----------- jet <-------- opening
+import ./body
 import ./ladder { Pool }
 import ./station { Flow }
 import ./vector { Vector }
@@ -37,6 +38,21 @@ pub fn at(point: Vector, flow: Flow) -> Vector {
   }
 
   total.scaled(flow, 100)
+}
+
+// These are the top 80 cm of each end of a pool.
+pub proof fn the_corners_are_slack_at_any_flow(point: Vector, flow: Flow) {
+  require 0 <= ladder.surface_at(point.x) - point.y <= 800
+  require 0 <= ladder.along_pool(point.x) <= 800
+    or 0 <= ladder.wall_face - ladder.along_pool(point.x) <= 350
+  claim at(point, flow).length() <= body.resting_speed
+}
+
+pub proof fn each_opening_is_filled_by_its_jet(point: Vector, flow: Flow) {
+  require ladder.level_at(point.x) < ladder.pool_count
+  require ladder.along_pool(point.x) >= ladder.wall_face
+  require 0 <= point.y - ladder.floor_at(point.x) <= ladder.opening_height
+  claim at(point, flow) == Vector { x: -ladder.pools[ladder.level_at(point.x)].jet * flow / 100 }
 }
 
 // `full` where `offset` is 0, falling smoothly to nothing at `reach` on either side.
