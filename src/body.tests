@@ -7,6 +7,7 @@ fn Body.keep_up(edit self, speed: Size?, seconds: Int) {
 }
 
 expect cost(0) == 10 and cost(40) == 26 and cost(160) == 266
+expect [15, 16, 60, 61].map(speed => strength_after(500, speed)) == [504, 500, 500, 499]
 expect eggs_from(full_fat) == 5000 and eggs_from(62_500) == 2500 and eggs_from(1) == 1
 
 test "a second at full speed uses up the strength, and rest brings it back, but no fat" {

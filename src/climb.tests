@@ -48,6 +48,19 @@ test "a sprint that gets through an opening in calm water fails in a surge" {
   expect climb.level() == level
 }
 
+test "a sprint that's kept up lasts just until the strength is gone" {
+  var climb = Climb.new(1)
+  for _ in 0..30 {
+    had_strength = climb.body.strength > 0
+    climb.obey(:burst(:sprint))
+    climb.tick()
+    expect (climb.activity() is :sprinting) == had_strength
+  }
+
+  // She ran out after 24 ticks, and has slowed enough for the last one to be rest.
+  expect climb.body.strength == 4
+}
+
 test "a fish that dawdles behind an opening in a surge is swept back down" {
   var climb = Climb.new(1)
   pilot.wait_until(edit climb, now => now.station.flow == 180)

@@ -32,6 +32,16 @@ test "a tired fish is swept back by a jet that a fresh one holds" {
   expect fish.swim == Vector { x: 60 } and fish.position.x < mid_pool.x - 500
 }
 
+test "a fish can hold against 1.6 m/s with strength, and 1.2 m/s without, and no more" {
+  (has_strength, limit) = each((true, 80), (false, 60))
+  excess = each(0, 1)
+  var fish = Fish.new(mid_pool)
+  fish.swim_for(5, Vector { x: -limit - excess }, has_strength)
+  from = fish.position.x
+  fish.swim_for(10, Vector { x: -limit - excess }, has_strength)
+  expect fish.position.x == from - 10 * excess
+}
+
 test "riding an eddy takes less effort" {
   var fish = Fish.new(mid_pool)
   fish.steer(:upstream)
@@ -148,6 +158,6 @@ test "keys do nothing in the air" {
     meddled.start(:sprint)
     meddled.tick(still, true)
     fish.tick(still, true)
-    expect meddled.position == fish.position
+    expect meddled.position == fish.position and meddled.burst is none
   }
 }
