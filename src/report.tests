@@ -44,6 +44,7 @@ test "a fish that starved where it started has one hot square, and no eggs" {
   text = text_of(climb)
   expect text.contains("ran out after 10:25, and she lays no eggs")
   expect text.lines()[map_bottom - 3].starts_with("    ·█······│")
+  expect text.contains("little ░░▒▒▓▓██ much")
   expect text.lines()[map_bottom].trim() == "100%"
 }
 

@@ -57,7 +57,7 @@ fn backgrounds(row: [tui.Run]) -> List<Color> {
 }
 
 test "the darkest water is just the water that's slack enough to rest in" {
-  (level, flow) = (each(0..ladder.pool_count), each(100, 180))
+  (level, flow) = (each(0..ladder.pool_count), each(100, 120, 180))
   var climb = Climb.new(1), frame = Frame.new((80, 20))
   pilot.wait_until(edit climb, now => now.station.flow == flow)
   draw(edit frame, climb, center_of(level), shows_guide: false)
@@ -70,6 +70,18 @@ test "the darkest water is just the water that's slack enough to rest in" {
       expect (color == :numbered(17)) == (water.length() <= 15)
     }
   }
+}
+
+test "an upwelling is green" {
+  var frame = Frame.new((80, 20))
+  draw(edit frame, Climb.new(1), center_of(0), shows_guide: false)
+  expect backgrounds(frame.runs()[6])[46] == :numbered(30)
+}
+
+test "a speck shows which way the water runs, and whether a tired fish could hold against it" {
+  (x, y, glyph) =
+    each((-15, 0, "·"), (16, 0, "›"), (-16, 0, "‹"), (-60, 0, "‹"), (-61, 0, "«"), (-5, 20, "o"))
+  expect speck_look(Vector { x, y }).0 == glyph
 }
 
 test "the fish is drawn where it is" {

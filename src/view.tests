@@ -1,5 +1,6 @@
 // A Session runs the view with no terminal.
 import random
+import ./app { Screen }
 import ./ladder
 
 type Player { app: App, session: ui.Session }
@@ -131,6 +132,29 @@ test "the report stays up while the player is still pressing the game's keys" {
   player.starve()
   player.press(" fwasd\x1b[C")
   expect player.screen().contains("Where her fat went") and player.screen().contains("seed 1)")
+}
+
+test "Q quits from the title, a pause and the report" {
+  screen = each(Screen.title, Screen.paused, Screen.report)
+  var player = Player { app: App.new(1), session: ui.Session.new((80, 24)) }
+  _ = player.screen()
+  if screen is not :title { player.press("\r") }
+  if screen is :paused { player.press("p") }
+  if screen is :report { player.starve() }
+  expect player.app.screen == screen and not player.session.has_quit()
+  player.press("q")
+  expect player.session.has_quit()
+}
+
+test "R starts over from a pause, and the guide stays as the player left it" {
+  var player = Player.new()
+  player.press("g")
+  player.wait(5)
+  player.press("pr")
+  expect player.app.screen is :playing and player.app.seed == 1 and player.app.climb.ticks == 0
+  expect not player.app.shows_guide
+  player.press("g")
+  expect player.app.shows_guide
 }
 
 test "R runs the same turbines again, and Enter draws new ones" {
