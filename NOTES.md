@@ -33,5 +33,8 @@ SPEC.md is a brief, so these were decided without the owner.
   and swing from none to both and back.
 - Eggs are in proportion to the fat that's left, up to 5,000. The run ends a meter into the lake,
   and that meter counts toward the last pool on the map.
+- Outside a sprint or a leap, she's "Resting" whenever she's slow enough to rest, and otherwise
+  "Swimming" during a stroke and "Holding still" between strokes. The air counts as "Leaping".
+- Starting over leaves the leap guide hidden or shown.
 - A terminal that's too small pauses the game, so that no notice can be missed.
 - Nothing is saved between runs.
