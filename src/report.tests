@@ -128,3 +128,15 @@ test "the report of a run that passed its walls both ways is true" {
     == "She reached the lake in {time}, with {eggs.with_commas()} of her 5,000 eggs left to lay."
   expect text.lines()[1].count("●") == eggs.ceil_div(100)
 }
+
+// The percentage under a pool on the map.
+fn share_of_pool(climb: Climb, pool: Int) -> Int {
+  text = text_of(climb)
+  percentages_in([text.lines()[first_square.1 - pool + 4]])[0]
+}
+
+test "the pool that cost the most doesn't show a smaller share than another" {
+  climb = pilot.play(87, :under)
+  expect recorded(climb, it => it.pool == 5) > recorded(climb, it => it.pool == 3)
+  expect share_of_pool(climb, 5) >= share_of_pool(climb, 3)
+}
