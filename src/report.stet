@@ -45,6 +45,13 @@ fn percentages(amounts: [Size]) -> List<Int> {
   require amounts.sum() == body.full_fat
   claim result.size == amounts.size and result.sum() == 100
 
+  // What burned more never gets a smaller share. The last amount is the fat that's left.
+  claim every more in 0..amounts.size - 1 {
+    every less in 0..amounts.size - 1 {
+      if amounts[more] > amounts[less] { result[more] >= result[less] }
+    }
+  }
+
   var shares = List<Int>(), so_far = 0
   for at, amount in amounts {
     invariant shares.size == at

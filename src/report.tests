@@ -68,7 +68,16 @@ fn recorded(climb: Climb, is_wanted: fn(Expense) -> Bool) -> Size {
   climb.body.burned.map((expense, fat) => if is_wanted(expense) { fat } else { 0 }).sum()
 }
 
+// Each pair is some fat that was burned, and the share that's shown for it.
+fn expect_in_order(shown: [(Int, Int)]) {
+  expect shown.sorted().map(((_, share)) => share).is_sorted()
+}
+
 fn expect_true_map(climb: Climb) {
+  expect_in_order(
+    List.filled_by(8, pool => (recorded(climb, it => it.pool == pool), share_of_pool(climb, pool)))
+  )
+
   lines = text_of(climb).lines().map(line => line.pad_end(80).char_list())
   for pool in 0..8 {
     (left, top) = (first_square.0 + 9 * pool, first_square.1 - pool)
@@ -102,6 +111,9 @@ fn expect_true_account(climb: Climb) {
     expect line.starts_with(label) and line.words().any(word => is_share_of(fat, word))
     expect line.count("█") == fat.ceil_div(2500)
   }
+
+  shares = percentages_in(text.lines()[16..])
+  expect_in_order(List.filled_by(Activity.all.size, row => (account[row].1, shares[row])))
 }
 
 test "each square, share and bar shows what a flailing fish burned there" (seed: Int) {
