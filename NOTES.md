@@ -33,6 +33,8 @@ SPEC.md is a brief, so these were decided without the owner.
   and swing from none to both and back.
 - Eggs are in proportion to the fat that's left, up to 5,000. The run ends a meter into the lake,
   and that meter counts toward the last pool on the map.
+- The report's shares are whole percentages that add up to 100. What's left over is rounded to the
+  nearest. The rest are rounded up or down, and what burned more never gets a smaller share.
 - Outside a sprint or a leap, she's "Resting" whenever she's slow enough to rest, and otherwise
   "Swimming" during a stroke and "Holding still" between strokes. The air counts as "Leaping".
 - Starting over leaves the leap guide hidden or shown.

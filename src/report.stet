@@ -39,30 +39,35 @@ fn burned_where(fish_body: Body, is_wanted: fn(Expense) -> Bool) -> Size {
   total
 }
 
-// Whole percentages of the total, which add up to 100. Each is the difference between two running
-// totals, so rounding loses nothing.
+// Whole percentages of the total, which add up to 100. The last amount is the fat that's left, and
+// is rounded to the nearest. Each of the other points goes in turn to the amount that's owed most.
 fn percentages(amounts: [Size]) -> List<Int> {
   require amounts.sum() == body.full_fat
   claim result.size == amounts.size and result.sum() == 100
 
-  // What burned more never gets a smaller share. The last amount is the fat that's left.
+  // What burned more never gets a smaller share.
   claim every more in 0..amounts.size - 1 {
     every less in 0..amounts.size - 1 {
       if amounts[more] > amounts[less] { result[more] >= result[less] }
     }
   }
 
-  var shares = List<Int>(), so_far = 0
-  for at, amount in amounts {
-    invariant shares.size == at
-      and so_far == amounts[..at].sum()
-      and shares.sum() == percent(so_far)
+  burned = amounts[..amounts.size - 1]
+  left_over = percent(amounts[burned.size])
+  var shares = List.filled(burned.size, 0)
+  for given in 0..100 - left_over {
+    invariant shares.size == burned.size and shares.sum() == given
+    invariant every more in 0..burned.size {
+      every less in 0..burned.size {
+        if burned[more] > burned[less] { shares[more] >= shares[less] }
+      }
+    }
 
-    shares.push(percent(so_far + amount) - percent(so_far))
-    so_far += amount
+    owed = List.filled_by(burned.size, at => burned[at] * 100 - shares[at] * body.full_fat)
+    shares[owed.find_max_by(it => it) else panic("some fat was burned")] += 1
   }
 
-  shares
+  shares + [left_over]
 }
 
 fn percent(fat: Int) -> Int { (fat * 100 + body.full_fat / 2) / body.full_fat }
