@@ -1,4 +1,5 @@
 import random
+import ./fish { Burst }
 import ./pilot
 
 fn text_of(row: [Run]) -> Text { row.map(piece => piece.text).join("") }
@@ -101,4 +102,16 @@ test "the top row follows the pool, the clock and the surge in the jet" {
       .map(piece => piece.text)
     == ["▃"]
   expect text_of(place_row(pilot.play(1, :over))) == " ▁▂▃▄▅▆▇█  The lake"
+}
+
+test "the gauge doesn't show a sprint or a leap that she has no strength for" {
+  var climb = Climb.new(1)
+  while climb.body.strength > 0 or climb.fish.burst is not none {
+    climb.obey(:burst(:sprint))
+    climb.tick()
+  }
+
+  spent = text_of(body_row(climb))
+  climb.obey(:burst(each(Burst.all)))
+  expect text_of(body_row(climb)) == spent
 }
