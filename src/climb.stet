@@ -30,6 +30,11 @@ pub type Climb {
 }
   claim every method { @body.fat <= old @body.fat }
 
+  // Nothing starts a sprint or a leap without strength, even for the moment between two ticks.
+  claim every method {
+    if old @body.strength == 0 { @fish.burst is none or @fish.burst == old @fish.burst }
+  }
+
   // This makes the claims about a tick cover all that happens in a run.
   claim every method except [tick] { is_same_moment(old self, self) }
 
@@ -68,6 +73,11 @@ pub fn Climb.ending(self) -> Ending? {
 }
 
 pub fn Climb.obey(edit self, command: Command) {
+  // In the water, any strength is enough to start one.
+  claim if command is :burst(burst) and @body.strength > 0 and @fish.flight is none {
+    @fish.burst == burst
+  }
+
   match command {
     :steer(direction) => @fish.steer(direction)
     :burst(burst) => @fish.start(burst)
