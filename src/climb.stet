@@ -80,7 +80,7 @@ pub fn Climb.obey(edit self, command: Command) {
 
   match command {
     :steer(direction) => @fish.steer(direction)
-    :burst(burst) => @fish.start(burst)
+    :burst(burst) => if @body.strength > 0 { @fish.start(burst) }
   }
 }
 
