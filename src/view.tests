@@ -123,6 +123,12 @@ test "a pause stops the run, and takes it up where it was" {
   expect player.app.climb.ticks == 6 and player.app.climb.fish.burst is none
 }
 
+test "Esc pauses even if a stroke follows it at once" {
+  var player = Player.new()
+  player.press("\x1bd")
+  expect player.screen().contains("Paused")
+}
+
 fn Player.starve(edit self) {
   while @app.screen is :playing { @app.tick() }
 }
