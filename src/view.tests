@@ -129,6 +129,28 @@ test "Esc pauses even if a stroke follows it at once" {
   expect player.screen().contains("Paused")
 }
 
+const arrows: List<Text> = ["\x1b[A", "\x1b[B", "\x1b[C", "\x1b[D", "\x1bOA", "\x1bOC"]
+
+test "a key that pauses does so whichever key comes just before or after it" {
+  pause = each("p", "q", "\x1b")
+  other = each(arrows + "wasdfgWASDFGx".char_list().map(char => "{char}"))
+  var player = Player.new()
+  player.wait(1)
+  player.press(each("{pause}{other}", "{other}{pause}"))
+  player.wait(1)
+  expect player.screen().contains("Paused") and player.app.climb.ticks == 1
+}
+
+// These would undo a pause, or end the run, if they were taken as a second key.
+test "what arrives along with Esc does nothing but pause" {
+  var player = Player.new()
+  player.wait(1)
+  player.press("\x1b" + each(" ", "\r", "p", "q", "r", "\x1b"))
+  player.wait(1)
+  expect player.screen().contains("Paused") and player.app.climb.ticks == 1
+  expect not player.session.has_quit()
+}
+
 fn Player.starve(edit self) {
   while @app.screen is :playing { @app.tick() }
 }
