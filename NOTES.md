@@ -37,6 +37,7 @@ SPEC.md is a brief, so these were decided without the owner.
   nearest. The rest are rounded up or down, and what burned more never gets a smaller share.
 - Outside a sprint or a leap, she's "Resting" whenever she's slow enough to rest, and otherwise
   "Swimming" during a stroke and "Holding still" between strokes. The air counts as "Leaping".
+- Alt and any key counts as Esc, since a terminal sends the same for Esc and a quick second key.
 - Starting over leaves the leap guide hidden or shown.
 - A terminal that's too small pauses the game, so that no notice can be missed.
 - Nothing is saved between runs.

@@ -1,6 +1,6 @@
 // What the screen shows, and what each key does.
 import extra/term_ui as ui
-import extra/tui { Frame, Key, Run }
+import extra/tui { Event, Frame, Key, Run }
 import ./app { App }
 import ./climb { Command }
 import ./gauges
@@ -43,10 +43,21 @@ pub fn show(edit app: App) {
   })
 
   ui.intercept_keys(event => {
-    :key(key, :plain) = event else return false
-    handle_key(edit app, if key is :char(char) { :char(char.lower_ascii()) } else { key })
+    key = key_in(event) else return false
+    handle_key(edit app, key)
     true
   })
+}
+
+// An Esc that another key follows at once arrives as Alt and that key. Only the Esc is kept, since
+// the other was pressed before the player could see the pause.
+fn key_in(event: Event) -> Key? {
+  match event {
+    :key(_, mods) if mods.has_alt => :escape
+    :key(:char(char), :plain) => :char(char.lower_ascii())
+    :key(key, :plain) => key
+    else => none
+  }
 }
 
 // Q is next to the steering keys, so during a run it only pauses. Space leaps, so it doesn't
