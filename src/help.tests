@@ -4,26 +4,43 @@ import ./fish { Fish }
 import ./ladder
 import ./pilot
 import ./station { Flow }
+import ./vector { Vector }
 
 fn says(words: Str) -> Bool { rules.join(" ").contains(words) }
 
 const anywhere = Expense { pool: 0, column: 0, row: 0, activity: :swimming }
 
-// The body of a tired fish after a second here, either swimming upstream or keeping still.
-fn after_a_second(level: ladder.Level, from_wall: Int, flow: Flow, swims: Bool) -> (Body, Body) {
-  var fish = Fish.new(pilot.spot(level, from_wall, 800)), tired = Body.new()
+data Change { fat: Int, strength: Int }
+
+// What a second does to a tired fish that starts here, and swims upstream or keeps still.
+fn a_second_from(start: Vector, flow: Flow, swims: Bool) -> Change {
+  var fish = Fish.new(start), tired = Body.new()
   while tired.strength > 100 { tired.exert(160, anywhere) }
-  var after = copy tired
+  (fat, strength) = (tired.fat, tired.strength)
   for _ in 0..station.ticks_per_second {
     if swims { fish.steer(:upstream) }
     fish.tick(current.at(fish.position, flow), has_strength: true)
-    after.exert(fish.swim.length(), anywhere)
+    tired.exert(fish.swim.length(), anywhere)
   }
 
-  (tired, after)
+  Change { fat: tired.fat - fat, strength: tired.strength - strength }
+}
+
+test "the help's advice on saving fat and strength holds in every pool, at every flow" {
+  (level, flow) = (each(0..ladder.pool_count), each(100, 140, 180))
+  corner = pilot.spot(level, each(250, 4800), 500)
+  resting = a_second_from(corner, flow, swims: false)
+  in_jet = a_second_from(pilot.spot(level, 300, 1500), flow, swims: false)
+  in_eddy = a_second_from(pilot.spot(level, 3000, 800), flow, swims: true)
+  in_lake = a_second_from(pilot.spot(ladder.pool_count, 3000, 800), flow, swims: true)
+
+  expect says("holding still in a jet is costly") and in_jet.fat < 3 * resting.fat
+  expect says("Rest in slack water, and her sprint comes back") and resting.strength > 0
+  expect says("riding an eddy is cheap") and in_eddy.fat > in_lake.fat
 }
 
 test "what the help says of an eddy holds in every pool, at every flow" {
-  (before, after) = after_a_second(each(0..ladder.pool_count), 3000, each(100, 140, 180), true)
-  expect not says("ride an eddy, and her sprint comes back") or after.strength > before.strength
+  eddy = pilot.spot(each(0..ladder.pool_count), 3000, 800)
+  riding = a_second_from(eddy, each(100, 140, 180), swims: true)
+  expect not says("ride an eddy, and her sprint comes back") or riding.strength > 0
 }
