@@ -24,8 +24,8 @@ const advice: List<(Text, Text)> = [
 
 const rules: List<Text> = [
   "She pays for speed through the water, so even holding still in a jet is",
-  "costly. Rest in slack water, or ride an eddy, and her sprint comes back.",
-  "Her fat never does, and what's left at the lake becomes eggs.",
+  "costly, and riding an eddy is cheap. Rest in slack water, and her sprint",
+  "comes back. Her fat never does, and what's left at the lake becomes eggs.",
   "",
   "When the turbines start, the upwellings lift higher and the jets run",
   "harder. The station gives five seconds' warning of every change.",
