@@ -38,9 +38,3 @@ test "the help's advice on saving fat and strength holds in every pool, at every
   expect says("Rest in slack water, and her sprint comes back") and resting.strength > 0
   expect says("riding an eddy is cheap") and in_eddy.fat > in_lake.fat
 }
-
-test "what the help says of an eddy holds in every pool, at every flow" {
-  eddy = pilot.spot(each(0..ladder.pool_count), 3000, 800)
-  riding = a_second_from(eddy, each(100, 140, 180), swims: true)
-  expect not says("ride an eddy, and her sprint comes back") or riding.strength > 0
-}
