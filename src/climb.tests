@@ -165,6 +165,24 @@ test "no flailing strands the fish in the air, or loses track of its route" (see
   }
 }
 
+// The prover only shows that no tick ends inside a wall, which a long enough step would satisfy.
+test "she never moves far enough in a tick to pass through a wall" (seed: Int) {
+  var rng = random.new(seed)
+  level = rng.below(ladder.pool_count)
+  var climb = Climb {
+    ..Climb.new(seed),
+    fish: Fish.new(pilot.spot(level, rng.between(300, 4900), rng.between(100, 1600))),
+    routes: List.filled(level, Route.over),
+  }
+
+  while climb.ending() is none {
+    from = climb.fish.position
+    pilot.flail(edit climb, edit rng)
+    climb.tick()
+    expect climb.fish.position.minus(from).length() < ladder.wall_thickness
+  }
+}
+
 // With a delay of five ticks she lands on the wall at 2 mm a tick, and once took 20 seconds to
 // cross it.
 test "a hop that falls back onto a wall doesn't leave the fish lying there" {
