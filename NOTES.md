@@ -6,6 +6,18 @@ SPEC.md is a brief, so these were decided without the owner.
 - **Do the turbines raise or lower the flow in the ladder?** Here they raise it. A surge makes the
   low openings harder and the walls easier, so there's something to time either way.
 - **What happens when the fat runs out?** The run ends with no eggs, and still shows its map.
+- **Should a fish that's pressed against concrete or the surface pay for the water going past her?**
+  Here she pays for how hard she swims. So by holding Left she can rest against the back of a wall
+  in 1.1 m/s of current, and by holding Up she can rest at the top of an upwelling. The alternative
+  is to charge her for the whole current, as in open water.
+- **Is slowing down part of a sprint?** Here it isn't. The gauge says "Holding still 2.7 m/s" just
+  after one, and the report puts about a sixth of a lone sprint's cost under "Holding still". The
+  alternative is to count it as the sprint, or as swimming.
+- **Should keys work on a screen that's too small?** Here they do, though it only offers Q. So R
+  starts over, and Enter leaves a hidden report for a new run. The alternative is to take only Q.
+- **Should the leap guide show wherever a leap would clear?** Here it shows from the middle of a
+  pool to 60 cm short of the wall, and not during a sprint. A few leaps from further back, or out of
+  a sprint, clear the wall with no `●●●`.
 
 ## Rules that must always hold
 1. My fat only falls. Nothing that I do in a run brings any back.
