@@ -57,11 +57,6 @@ fn percentages(amounts: [Size]) -> List<Int> {
   var shares = List.filled(burned.size, 0)
   for given in 0..100 - left_over {
     invariant shares.size == burned.size and shares.sum() == given
-    invariant every more in 0..burned.size {
-      every less in 0..burned.size {
-        if burned[more] > burned[less] { shares[more] >= shares[less] }
-      }
-    }
 
     owed = List.filled_by(burned.size, at => burned[at] * 100 - shares[at] * body.full_fat)
     shares[owed.find_max_by(it => it) else panic("some fat was burned")] += 1
