@@ -1,4 +1,5 @@
 import random
+import ./gauges
 import ./pilot
 
 fn Climb.wait(edit self, seconds: Int) {
@@ -215,4 +216,61 @@ test "a leap goes just where its forecast said, unless the fish turns back" {
 
   expect climb.fish.flight is none and forecast.path.any(point => point.y > 0)
   expect forecast.clears_wall == clears_wall and (climb.level() == 1) == clears_wall
+}
+
+// What the gauge says that she's doing, and how fast.
+fn Climb.gauge(self) -> Text {
+  row = gauges.body_row(self)
+  row[row.size - 1].text.trim()
+}
+
+// A run in which she's put at `position` as soon as the flow is `flow`.
+fn placed(position: Vector, flow: station.Flow = 100) -> Climb {
+  var climb = Climb.new(1)
+  pilot.wait_until(edit climb, now => now.station.flow == flow)
+  routes = List.filled(ladder.level_at(position.x), Route.over)
+  Climb { ..climb, fish: Fish.new(position), routes }
+}
+
+fn Climb.hold(edit self, key: Direction?, ticks: Int) {
+  for _ in 0..ticks {
+    if key is some(direction) { @obey(:steer(direction)) }
+    @tick()
+  }
+}
+
+// Tires her a little and lets her settle, and then holds a key for two seconds, in which she
+// mustn't move. Returns the fat that they cost, and the strength that they brought back.
+fn Climb.lean(edit self, key: Direction?) -> (Int, Int) {
+  for _ in 0..5 { @body.exert(160, expense_at(@fish.position, :sprinting)) }
+  @hold(key, 5)
+  (position, fat, strength) = (@fish.position, @body.fat, @body.strength)
+  @hold(key, 40)
+  expect @fish.position == position
+  (fat - @body.fat, @body.strength - strength)
+}
+
+test "holding Up at the top of an upwelling costs as much as holding still there" {
+  (key, gauge) = each((some(Direction.up), "Swimming 0.7 m/s"), (none, "Holding still 0.7 m/s"))
+  var climb = placed(pilot.spot(0, 1000, 50))
+  expect climb.lean(key) == (800, 0) and climb.gauge() == gauge
+}
+
+// Against the back of the wall that leads into High Sill, 52 cm above the floor.
+const behind_wall = Vector { x: 11_400, y: ladder.floor_at(11_400) + 520 }
+
+test "holding Left against the back of a wall costs what the current there does" {
+  var climb = placed(behind_wall)
+  expect climb.lean(:downstream) == (1280, 0) and climb.gauge() == "Swimming 0.9 m/s"
+}
+
+test "a surge tires her even if a wall holds her up" {
+  var climb = placed(behind_wall, flow: 180)
+  expect climb.lean(:downstream).1 < 0 and climb.gauge() == "Swimming 1.7 m/s"
+}
+
+test "pushing against concrete in still water costs, and keeping still there is rest" {
+  var pushing = placed(pilot.spot(0, 201, 500)), resting = copy pushing
+  expect pushing.lean(:upstream) == (1040, 0) and pushing.gauge() == "Swimming 0.8 m/s"
+  expect resting.lean(none) == (400, 160) and resting.gauge() == "Resting 0.0 m/s"
 }
