@@ -87,6 +87,14 @@ pub fn Climb.obey(edit self, command: Command) {
 pub fn Climb.tick(edit self) {
   spec water = current.at(old @fish.position, old @station.flow)
 
+  // Whatever it leans on, it never pays for less than the water that goes past it, and can't rest
+  // while that's faster than 0.3 m/s.
+  claim if (old self).ending() is none and old @fish.flight is none {
+    passing = @fish.position.minus(old @fish.position).minus(water).length()
+    @body.fat <= max(old @body.fat - body.cost(passing), 0)
+      and (passing <= 15 or @body.strength <= old @body.strength)
+  }
+
   // The fish pays for its speed through the water, whatever its speed over the ground.
   claim if (old self).ending() is none and old @fish.flight is none {
     @body.fat == max(old @body.fat - body.cost(@fish.swim.length()), 0)

@@ -8,7 +8,11 @@ pub fn Vector.plus(self, other: Vector) -> Vector {
   Vector { x: @x + other.x, y: @y + other.y }
 }
 
-pub fn Vector.minus(self, other: Vector) -> Vector { Vector { x: @x - other.x, y: @y - other.y } }
+pub fn Vector.minus(self, other: Vector) -> Vector {
+  claim result.x == @x - other.x and result.y == @y - other.y
+
+  Vector { x: @x - other.x, y: @y - other.y }
+}
 
 pub fn Vector.scaled(self, numerator: Int, denominator: Int) -> Vector {
   Vector { x: @x * numerator / denominator, y: @y * numerator / denominator }
