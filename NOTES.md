@@ -6,10 +6,6 @@ SPEC.md is a brief, so these were decided without the owner.
 - **Do the turbines raise or lower the flow in the ladder?** Here they raise it. A surge makes the
   low openings harder and the walls easier, so there's something to time either way.
 - **What happens when the fat runs out?** The run ends with no eggs, and still shows its map.
-- **Should a fish that's pressed against concrete or the surface pay for the water going past her?**
-  Here she pays for how hard she swims. So by holding Left she can rest against the back of a wall
-  in 1.1 m/s of current, and by holding Up she can rest at the top of an upwelling. The alternative
-  is to charge her for the whole current, as in open water.
 - **Is slowing down part of a sprint?** Here it isn't. The gauge says "Holding still 2.7 m/s" just
   after one, and the report puts about a sixth of a lone sprint's cost under "Holding still". The
   alternative is to count it as the sprint, or as swimming.
@@ -22,7 +18,8 @@ SPEC.md is a brief, so these were decided without the owner.
 ## Rules that must always hold
 1. My fat only falls. Nothing that I do in a run brings any back.
 2. I pay for my speed through the water, not over the ground. Holding still in a jet costs as much
-   as swimming that fast in a pond.
+   as swimming that fast in a pond. Wherever I am in the water, I never pay for less than the water
+   that goes past me, and I never regain strength while it goes past faster than 0.3 m/s.
 3. My sprint strength comes back when I rest, and only then. I can't sprint without it.
 4. My leap is my own speed plus the current where I take off.
 5. The flow never changes without five seconds' warning, and the warning is true.
@@ -30,6 +27,10 @@ SPEC.md is a brief, so these were decided without the owner.
 7. I never end up inside the concrete, and the ladder can be climbed whatever the turbines do.
 
 ## Other rules
+- In the water, her speed is the faster of how hard she swims and how fast the water goes past her,
+  given how she really moved in that tick. It's rounded down to 2 cm/s. That one speed sets her fat,
+  decides whether she rests or tires, and is on the gauge. So pushing against concrete in still
+  water costs, and so does leaning on it in a current.
 - She rests at 0.3 m/s through the water or less, and tires above 1.2 m/s. Full strength lasts about
   a second of sprinting, and takes 12.5 seconds of rest to regain.
 - Effort grows with the square of her speed, on top of a cost of living. Doing nothing starves her

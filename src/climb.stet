@@ -95,9 +95,11 @@ pub fn Climb.tick(edit self) {
       and (passing <= 15 or @body.strength <= old @body.strength)
   }
 
-  // The fish pays for its speed through the water, whatever its speed over the ground.
+  // It pays for one speed: the faster of how hard it swims and how fast the water goes past it.
   claim if (old self).ending() is none and old @fish.flight is none {
-    @body.fat == max(old @body.fat - body.cost(@fish.swim.length()), 0)
+    passing = @fish.position.minus(old @fish.position).minus(water).length()
+    @fish.speed == max(@fish.swim.length(), passing)
+      and @body.fat == max(old @body.fat - body.cost(@fish.speed), 0)
   }
 
   // The air costs no more than keeping still, and neither tires nor rests it.
@@ -113,6 +115,7 @@ pub fn Climb.tick(edit self) {
         (old @fish.position).plus(@fish.swim.plus(water)),
       ) {
     @fish.position == (old @fish.position).plus(@fish.swim.plus(water))
+      and @fish.speed == @fish.swim.length()
   }
 
   // To hold still in open water, it has to match the current.
@@ -133,13 +136,13 @@ pub fn Climb.tick(edit self) {
   // Strength comes back exactly when it rests in the water.
   claim if (old self).ending() is none and old @body.strength < body.full_strength {
     (@body.strength > old @body.strength)
-      == (old @fish.flight is none and @fish.swim.length() <= body.resting_speed)
+      == (old @fish.flight is none and @fish.speed <= body.resting_speed)
   }
 
   // It's used up exactly when the fish swims faster than it can keep up.
   claim if (old self).ending() is none and old @body.strength > 0 {
     (@body.strength < old @body.strength)
-      == (old @fish.flight is none and @fish.swim.length() > body.sustained_speed)
+      == (old @fish.flight is none and @fish.speed > body.sustained_speed)
   }
 
   claim if (old self).ending() is none and old @fish.flight is none and old @body.strength == 0 {
@@ -171,7 +174,7 @@ pub fn Climb.tick(edit self) {
   was_in_water = @fish.flight is none
   @fish.tick(@current(), @body.strength > 0)
   if was_in_water {
-    @body.exert(@fish.swim.length(), expense_at(@fish.position, @activity()))
+    @body.exert(@fish.speed, expense_at(@fish.position, @activity()))
   } else {
     @body.exert(none, expense_at(@fish.position, :leaping))
   }
@@ -189,7 +192,7 @@ pub fn Climb.tick(edit self) {
 pub fn Climb.activity(self) -> Activity {
   if @fish.flight is not none or @fish.burst == :leap { return :leaping }
   if @fish.burst == :sprint { return :sprinting }
-  if @fish.swim.length() <= body.resting_speed { return :resting }
+  if @fish.speed <= body.resting_speed { return :resting }
   if @fish.is_steering() { :swimming } else { :holding }
 }
 

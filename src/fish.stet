@@ -36,11 +36,13 @@ fn Stroke.aged(self) -> Stroke {
   if @ticks_left <= 1 { Stroke {} } else { Stroke { ..self, ticks_left: @ticks_left - 1 } }
 }
 
-// `swim` is its velocity through the water. In the air, `flight` is its velocity over the ground,
-// and `swim` stays as it was at takeoff.
+// `swim` is the velocity that it swims at, and `speed` is the faster of that and the water that
+// went past it in the last tick. They differ only when concrete or the surface is in its way. In
+// the air, `flight` is its velocity over the ground, and `swim` stays as it was at takeoff.
 pub type Fish {
   pub readonly position: Vector,
   pub readonly swim: Vector = Vector {},
+  pub readonly speed: Size = 0,
   pub readonly flight: Vector? = none,
   pub readonly burst: Burst? = none,
   burst_ticks_left: Size = 0,
@@ -56,7 +58,10 @@ pub type Fish {
   claim every pub method except [tick] { has_same_motion(old self, self) }
 
 pub spec fn has_same_motion(before: Fish, after: Fish) -> Bool {
-  after.position == before.position and after.swim == before.swim and after.flight == before.flight
+  after.position == before.position
+    and after.swim == before.swim
+    and after.speed == before.speed
+    and after.flight == before.flight
 }
 
 pub fn Fish.new(position: Vector) -> Fish {
@@ -90,6 +95,10 @@ pub fn Fish.tick(edit self, current: Vector, has_strength: Bool) {
   claim if old @flight is none
       and is_open_water(old @position, (old @position).plus(@swim.plus(current))) {
     @position == (old @position).plus(@swim.plus(current))
+  }
+
+  claim if old @flight is none {
+    @speed == max(@swim.length(), @position.minus(old @position).minus(current).length())
   }
 
   // It takes off with its own velocity plus the current.
@@ -127,8 +136,9 @@ fn Fish.swim_on(edit self, current: Vector, has_strength: Bool) {
   // A flight begins exactly at the surface, so that its height depends on its velocity alone.
   velocity = @swim.plus(current)
   ceiling = ladder.surface_at(@position.x) - if @burst == :leap { 0 } else { least_depth }
-  @position =
-    ladder.slide(@position, Vector { ..velocity, y: min(velocity.y, ceiling - @position.y) })
+  from = @position
+  @position = ladder.slide(from, Vector { ..velocity, y: min(velocity.y, ceiling - from.y) })
+  @speed = max(@swim.length(), @position.minus(from).minus(current).length())
   if @position.y >= ladder.surface_at(@position.x) { (@flight, @burst) = (velocity, none) }
 }
 
@@ -158,4 +168,6 @@ fn Fish.fly(edit self, velocity: Vector) {
   } else {
     @flight = next
   }
+
+  @speed = @swim.length()
 }

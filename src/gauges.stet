@@ -84,7 +84,7 @@ fn announcement(notice: Notice, running: station.Turbines) -> Run {
 
 pub fn body_row(climb: Climb) -> List<Run> {
   (fat, strength) = (climb.body.fat, climb.body.strength)
-  speed = climb.fish.swim.length()
+  speed = climb.fish.speed
   effort_color: Color = if speed <= body.resting_speed {
     :numbered(114)
   } else if speed <= body.sustained_speed {

@@ -76,7 +76,7 @@ test "the gauges follow the fish at every tick of a run" (seed: Int) {
     climb.tick()
     (fat, strength) = (climb.body.fat, climb.body.strength)
     eggs = ((fat + 24) / 25).with_commas().pad_start(5)
-    speed = (F64(climb.fish.swim.length()) / 50.0).to_fixed(1)
+    speed = (F64(climb.fish.speed) / 50.0).to_fixed(1)
     doing = match climb.activity() {
       :leaping if climb.fish.flight is not none => "In the air"
       :resting => "Resting {speed} m/s"

@@ -20,7 +20,7 @@ fn a_second_from(start: Vector, flow: Flow, swims: Bool) -> Change {
   for _ in 0..station.ticks_per_second {
     if swims { fish.steer(:upstream) }
     fish.tick(current.at(fish.position, flow), has_strength: true)
-    tired.exert(fish.swim.length(), anywhere)
+    tired.exert(fish.speed, anywhere)
   }
 
   Change { fat: tired.fat - fat, strength: tired.strength - strength }
