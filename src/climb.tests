@@ -274,3 +274,54 @@ test "pushing against concrete in still water costs, and keeping still there is 
   expect pushing.lean(:upstream) == (1040, 0) and pushing.gauge() == "Swimming 0.8 m/s"
   expect resting.lean(none) == (400, 160) and resting.gauge() == "Resting 0.0 m/s"
 }
+
+// What the gauge says after each of the next ticks.
+fn Climb.watch(edit self, ticks: Int) -> List<Text> {
+  var seen = List<Text>()
+  for _ in 0..ticks {
+    @tick()
+    seen.push(@gauge())
+  }
+
+  seen
+}
+
+fn Climb.burned_by(self, activity: Activity) -> Int {
+  @body.burned.map((expense, fat) => if expense.activity == activity { fat } else { 0 }).sum()
+}
+
+test "slowing down from a sprint is called that, and is part of the sprint's cost" {
+  var climb = Climb.new(7)
+  climb.obey(:burst(:sprint))
+  expect climb.watch(14).all(gauge => gauge.starts_with("Sprinting"))
+  expect climb.watch(5) == ["2.7", "2.2", "1.7", "1.2", "0.7"].map(speed => "Slowing {speed} m/s")
+  expect climb.burned_by(:sprinting) == 3229 and climb.body.fat == 125_000 - 3229
+  expect climb.watch(1) == ["Resting 0.2 m/s"] and climb.burned_by(:sprinting) == 3229
+}
+
+test "slowing down from a splash is called that, and is part of the leap's cost" {
+  var climb = Climb.new(7)
+  pilot.leap(edit climb)
+  expect climb.gauge() == "Slowing 1.7 m/s"
+  expect climb.watch(2) == ["Slowing 1.3 m/s", "Slowing 0.9 m/s"]
+  leap = climb.burned_by(:leaping)
+  expect climb.body.fat == 125_000 - leap
+  expect climb.watch(1) == ["Holding still 0.6 m/s"] and climb.burned_by(:leaping) == leap
+}
+
+test "she slows when her strength is gone, and no key changes that" {
+  var climb = Climb.new(7)
+  while climb.body.strength > 0 {
+    climb.obey(:burst(:sprint))
+    climb.tick()
+  }
+
+  burst = each(Burst.all)
+  for speed in ["2.7", "2.2", "1.7", "1.2", "0.7"] {
+    expect climb.watch(1) == ["Slowing {speed} m/s"]
+    climb.obey(:burst(burst))
+    expect climb.body.strength == 0 and climb.gauge() == "Slowing {speed} m/s"
+  }
+
+  expect climb.body.fat == 125_000 - climb.burned_by(:sprinting)
+}
