@@ -325,3 +325,92 @@ test "she slows when her strength is gone, and no key changes that" {
 
   expect climb.body.fat == 125_000 - climb.burned_by(:sprinting)
 }
+
+// Works out what she's doing from the player's keys and from how she moves, by the rules in
+// NOTES.md. `across` and `upward` are each stroke's velocity, and the ticks that it has left.
+type Witness { across: (Int, Int) = (0, 0), upward: (Int, Int) = (0, 0), slowing: Activity? = none }
+
+table activity_of(burst: Burst) -> Activity {
+  :sprint => :sprinting
+  :leap   => :leaping
+}
+
+fn Witness.see_key(edit self, command: Command, before: Climb, after: Climb) {
+  match command {
+    :steer(:upstream) => @across = (40, 7)
+    :steer(:downstream) => @across = (-40, 7)
+    :steer(:up) => @upward = (40, 5)
+    :steer(:down) => @upward = (-40, 5)
+    :burst(_) => {}
+  }
+
+  @see_burst(before.fish, after.fish)
+}
+
+fn Witness.see_burst(edit self, before: Fish, after: Fish) {
+  if after.burst is not none or after.flight is not none {
+    @slowing = none
+  } else if before.flight is not none {
+    @slowing = :leaping
+  } else if before.burst is some(burst) {
+    @slowing = activity_of(burst)
+  }
+}
+
+fn Witness.see_tick(edit self, before: Climb, after: Climb) {
+  @see_burst(before.fish, after.fish)
+  stroke = Vector {
+    x: if @across.1 > 0 { @across.0 } else { 0 },
+    y: if @upward.1 > 0 { @upward.0 } else { 0 },
+  }
+
+  hardest = if before.body.strength > 0 { 80 } else { 60 }
+  has_settled = before.fish.flight is none
+    and after.fish.swim == stroke.minus(before.current()).limited_to(hardest)
+  if has_settled or after.fish.speed <= 15 { @slowing = none }
+  @across.1 -= 1
+  @upward.1 -= 1
+}
+
+fn Witness.activity(self, fish: Fish) -> Activity {
+  if fish.flight is not none { return :leaping }
+  if fish.burst is some(burst) { return activity_of(burst) }
+  if @slowing is some(activity) { return activity }
+  if fish.speed <= 15 { return :resting }
+  if @across.1 > 0 or @upward.1 > 0 { :swimming } else { :holding }
+}
+
+fn Witness.expect_true_gauge(self, climb: Climb) {
+  word = if @slowing is none { @activity(climb.fish).label } else { "Slowing" }
+  expect climb.gauge().starts_with(if climb.fish.flight is none { word } else { "In the air" })
+}
+
+test "the gauge and the account say what she's really doing, at every key and tick" (seed: Int) {
+  var rng = random.new(seed), witness = Witness {}
+  var climb = placed(
+    pilot.spot(rng.below(ladder.pool_count), rng.between(300, 4900), rng.between(100, 1600)),
+    flow: station.flow_with(rng.below(3)),
+  )
+  (strokes, bursts) = (rng.float() * 0.5, rng.float() * 0.1)
+  for _ in 0..400 {
+    if climb.ending() is not none { break }
+    var keys = List<Command>()
+    if rng.chance(strokes) { keys.push(:steer(Direction.all[rng.below(4)])) }
+    if rng.chance(bursts) { keys.push(:burst(Burst.all[rng.below(2)])) }
+    rng.shuffle(edit keys)
+    for key in keys {
+      before = climb
+      climb.obey(key)
+      witness.see_key(key, before, climb)
+      witness.expect_true_gauge(climb)
+    }
+
+    before = climb
+    climb.tick()
+    witness.see_tick(before, climb)
+    witness.expect_true_gauge(climb)
+    activity = if before.fish.flight is none { witness.activity(climb.fish) } else { :leaping }
+    expect climb.burned_by(activity) - before.burned_by(activity)
+      == before.body.fat - climb.body.fat
+  }
+}
