@@ -6,9 +6,6 @@ SPEC.md is a brief, so these were decided without the owner.
 - **Do the turbines raise or lower the flow in the ladder?** Here they raise it. A surge makes the
   low openings harder and the walls easier, so there's something to time either way.
 - **What happens when the fat runs out?** The run ends with no eggs, and still shows its map.
-- **Is slowing down part of a sprint?** Here it isn't. The gauge says "Holding still 2.7 m/s" just
-  after one, and the report puts about a sixth of a lone sprint's cost under "Holding still". The
-  alternative is to count it as the sprint, or as swimming.
 - **Should keys work on a screen that's too small?** Here they do, though it only offers Q. So R
   starts over, and Enter leaves a hidden report for a new run. The alternative is to take only Q.
 - **Should the leap guide show wherever a leap would clear?** Here it shows from the middle of a
@@ -23,7 +20,8 @@ SPEC.md is a brief, so these were decided without the owner.
 3. My sprint strength comes back when I rest, and only then. I can't sprint without it.
 4. My leap is my own speed plus the current where I take off.
 5. The flow never changes without five seconds' warning, and the warning is true.
-6. The map at the end accounts for all the fat that I burned, and more fat never means fewer eggs.
+6. The closing screen accounts for all of my fat, each part under what I was really doing, and more
+   fat never means fewer eggs.
 7. I never end up inside the concrete, and the ladder can be climbed whatever the turbines do.
 
 ## Other rules
@@ -48,8 +46,17 @@ SPEC.md is a brief, so these were decided without the owner.
   and that meter counts toward the last pool on the map.
 - The report's shares are whole percentages that add up to 100. What's left over is rounded to the
   nearest. The rest are rounded up or down, and what burned more never gets a smaller share.
-- Outside a sprint or a leap, she's "Resting" whenever she's slow enough to rest, and otherwise
-  "Swimming" during a stroke and "Holding still" between strokes. The air counts as "Leaping".
+- When a sprint or the run-up to a leap ends in the water, for whatever reason, and when a leap
+  splashes down, she's "Slowing". That lasts until the first tick on which she's slow enough to
+  rest, or has come to the speed that her stroke or holding still calls for. That includes its
+  direction, and is to within 4 cm/s, which is under half a step of the gauge. A stroke doesn't cut
+  it short, but a new sprint or leap does. The account puts that fat under "Sprinting" after a
+  sprint, and under "Leaping" after a leap or its run-up.
+- The gauge tells of the tick that she has just paid for, so the one that takes the last of her
+  strength still says "Sprinting" or "Leaping".
+- When she isn't sprinting, leaping or slowing, she's "Resting" if she's slow enough to rest, and
+  otherwise "Swimming" during a stroke and "Holding still" between strokes. The air counts as
+  "Leaping".
 - Alt and any key counts as Esc, since a terminal sends the same for Esc and a quick second key.
 - Starting over leaves the leap guide hidden or shown.
 - A terminal that's too small pauses the game, so that no notice can be missed.

@@ -189,9 +189,15 @@ pub fn Climb.tick(edit self) {
   @routes.truncate(@level())
 }
 
+// The row of the account that its fat goes under. Slowing down counts as the burst before it.
 pub fn Climb.activity(self) -> Activity {
-  if @fish.flight is not none or @fish.burst == :leap { return :leaping }
-  if @fish.burst == :sprint { return :sprinting }
+  spec burst = @fish.burst else @fish.slowing_from
+  claim (result is :sprinting) == (burst == :sprint)
+  claim (result is :leaping) == (burst == :leap or @fish.flight is not none)
+  claim (result is :resting) == (burst is none and @fish.flight is none and @fish.speed <= 15)
+
+  if @fish.is_leaping() or @fish.slowing_from == :leap { return :leaping }
+  if @fish.burst == :sprint or @fish.slowing_from == :sprint { return :sprinting }
   if @fish.speed <= body.resting_speed { return :resting }
   if @fish.is_steering() { :swimming } else { :holding }
 }
@@ -221,7 +227,7 @@ pub data Forecast { path: List<Vector>, clears_wall: Bool }
 pub fn Climb.forecast_leap(self) -> Forecast {
   var trial = copy self, path = List<Vector>()
   trial.obey(:burst(:leap))
-  while trial.activity() is :leaping and trial.ending() is none {
+  while trial.fish.is_leaping() and trial.ending() is none {
     trial.tick()
     path.push(trial.fish.position)
   }

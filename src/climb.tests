@@ -55,7 +55,7 @@ test "a sprint that's kept up lasts just until the strength is gone" {
     had_strength = climb.body.strength > 0
     climb.obey(:burst(:sprint))
     climb.tick()
-    expect (climb.activity() is :sprinting) == had_strength
+    expect climb.gauge().starts_with("Sprinting") == had_strength
   }
 
   // She ran out after 24 ticks, and has slowed enough for the last one to be rest.
@@ -215,6 +215,7 @@ test "a leap goes just where its forecast said, unless the fish turns back" {
   }
 
   expect climb.fish.flight is none and forecast.path.any(point => point.y > 0)
+  expect forecast.path[forecast.path.size - 2].y >= 0  // It ends at the splash.
   expect forecast.clears_wall == clears_wall and (climb.level() == 1) == clears_wall
 }
 
@@ -366,7 +367,7 @@ fn Witness.see_tick(edit self, before: Climb, after: Climb) {
 
   hardest = if before.body.strength > 0 { 80 } else { 60 }
   has_settled = before.fish.flight is none
-    and after.fish.swim == stroke.minus(before.current()).limited_to(hardest)
+    and stroke.minus(before.current()).limited_to(hardest).minus(after.fish.swim).length() <= 2
   if has_settled or after.fish.speed <= 15 { @slowing = none }
   @across.1 -= 1
   @upward.1 -= 1

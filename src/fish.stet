@@ -1,6 +1,6 @@
 // How the salmon moves. A terminal doesn't say when a key is released, so each press is one stroke,
 // and between strokes the fish swims against the current to hold its place.
-import ./body { sustained_speed }
+import ./body { resting_speed, sustained_speed }
 import ./ladder
 import ./vector { Vector }
 
@@ -12,6 +12,10 @@ const steering_speed = 80
 
 // The most that its velocity through the water changes in a tick.
 const acceleration = 25
+
+// It has come to the velocity that it wants once it's this near, which is under half a step of the
+// gauge.
+const settled_gap = 2
 
 // Gentler than Earth's, so that there's time to watch a leap.
 const gravity = 16
@@ -39,12 +43,14 @@ fn Stroke.aged(self) -> Stroke {
 // `swim` is the velocity that it swims at, and `speed` is the faster of that and the water that
 // went past it in the last tick. They differ only when concrete or the surface is in its way. In
 // the air, `flight` is its velocity over the ground, and `swim` stays as it was at takeoff.
+// `slowing_from` is the burst that it's slowing down from, if any.
 pub type Fish {
   pub readonly position: Vector,
   pub readonly swim: Vector = Vector {},
   pub readonly speed: Size = 0,
   pub readonly flight: Vector? = none,
   pub readonly burst: Burst? = none,
+  pub readonly slowing_from: Burst? = none,
   burst_ticks_left: Size = 0,
   across: Stroke = Stroke {},
   upward: Stroke = Stroke {},
@@ -53,6 +59,10 @@ pub type Fish {
 
   // It's in flight exactly when it's out of the water.
   claim (@flight is none) == (@position.y < ladder.surface_at(@position.x))
+
+  // It may be in a burst, in the air or slowing, but never two of those at once.
+  claim @flight is none or @burst is none
+  claim @slowing_from is none or (@burst is none and @flight is none)
 
   // A key only changes what it means to do.
   claim every pub method except [tick] { has_same_motion(old self, self) }
@@ -73,7 +83,10 @@ pub fn Fish.new(position: Vector) -> Fish {
 // A stroke across and a stroke up or down can overlap, which makes a diagonal. Turning back
 // breaks off a burst.
 pub fn Fish.steer(edit self, direction: Direction) {
-  if direction is :downstream { @burst = none }
+  claim @slowing_from
+    == if old @burst is not none and @burst is none { old @burst } else { old @slowing_from }
+
+  if direction is :downstream { @end_burst() }
   match direction {
     :upstream => @across = Stroke { velocity: pace, ticks_left: 7 }
     :downstream => @across = Stroke { velocity: -pace, ticks_left: 7 }
@@ -84,8 +97,17 @@ pub fn Fish.steer(edit self, direction: Direction) {
 
 // Starts a burst, or prolongs one. There's nothing to push against in the air.
 pub fn Fish.start(edit self, burst: Burst) {
-  if @flight is none { (@burst, @burst_ticks_left) = (burst, burst.ticks) }
+  if @flight is none {
+    (@burst, @burst_ticks_left, @slowing_from) = (burst, burst.ticks, none)
+  }
 }
+
+fn Fish.end_burst(edit self) {
+  if @burst is some(burst) { (@burst, @slowing_from) = (none, burst) }
+}
+
+// From the start of the run-up to the splash.
+pub fn Fish.is_leaping(self) -> Bool { @flight is not none or @burst == :leap }
 
 pub fn Fish.is_steering(self) -> Bool { @across.ticks_left > 0 or @upward.ticks_left > 0 }
 
@@ -111,7 +133,17 @@ pub fn Fish.tick(edit self, current: Vector, has_strength: Bool) {
   // With no strength, there's no sprint or leap.
   claim if old @flight is none and not has_strength { @burst is none }
 
+  // Once a burst has ended or it has splashed down, it's slowing until it can rest, or has come to
+  // the velocity that it wants.
+  claim if @flight is none and @burst is none {
+    cause: Burst? = if old @flight is none { old @burst else old @slowing_from } else { :leap }
+    has_settled = old @flight is none
+      and (old self).steady_swim(current, has_strength).minus(@swim).length() <= 2
+    @slowing_from == if has_settled or @speed <= resting_speed { none } else { cause }
+  }
+
   if @flight is some(velocity) { @fly(velocity) } else { @swim_on(current, has_strength) }
+  if @speed <= resting_speed { @slowing_from = none }
   (@across, @upward) = (@across.aged(), @upward.aged())
 }
 
@@ -130,8 +162,10 @@ pub spec fn is_open_water(from: Vector, to: Vector) -> Bool {
 fn Fish.swim_on(edit self, current: Vector, has_strength: Bool) {
   proved require @flight is none
 
-  if has_strength and @burst_ticks_left > 0 { @burst_ticks_left -= 1 } else { @burst = none }
-  @swim = @swim.plus(@wanted_swim(current, has_strength).minus(@swim).limited_to(acceleration))
+  if has_strength and @burst_ticks_left > 0 { @burst_ticks_left -= 1 } else { @end_burst() }
+  wanted = @wanted_swim(current, has_strength)
+  @swim = @swim.plus(wanted.minus(@swim).limited_to(acceleration))
+  if wanted.minus(@swim).length() <= settled_gap { @slowing_from = none }
 
   // A flight begins exactly at the surface, so that its height depends on its velocity alone.
   velocity = @swim.plus(current)
@@ -139,7 +173,9 @@ fn Fish.swim_on(edit self, current: Vector, has_strength: Bool) {
   from = @position
   @position = ladder.slide(from, Vector { ..velocity, y: min(velocity.y, ceiling - from.y) })
   @speed = max(@swim.length(), @position.minus(from).minus(current).length())
-  if @position.y >= ladder.surface_at(@position.x) { (@flight, @burst) = (velocity, none) }
+  if @position.y >= ladder.surface_at(@position.x) {
+    (@flight, @burst, @slowing_from) = (velocity, none, none)
+  }
 }
 
 fn Fish.wanted_swim(self, current: Vector, has_strength: Bool) -> Vector {
@@ -148,12 +184,19 @@ fn Fish.wanted_swim(self, current: Vector, has_strength: Bool) -> Vector {
     return burst.swim.plus(Vector { y: if burst is :sprint { @upward.velocity / 2 } else { 0 } })
   }
 
+  @steady_swim(current, has_strength)
+}
+
+// The velocity that its stroke calls for, or that holding still does.
+fn Fish.steady_swim(self, current: Vector, has_strength: Bool) -> Vector {
   over_ground = Vector { x: @across.velocity, y: @upward.velocity }
   over_ground.minus(current).limited_to(if has_strength { steering_speed } else { sustained_speed })
 }
 
 // It bounces back off the face of a wall, and skids across the top of one.
 fn Fish.fly(edit self, velocity: Vector) {
+  proved require @flight is not none
+
   aim = @position.plus(velocity)
   @position = ladder.slide(@position, velocity)
   across = if @position.x == aim.x { velocity.x } else { -velocity.x / 4 }
@@ -165,6 +208,7 @@ fn Fish.fly(edit self, velocity: Vector) {
 
   if @position.y < ladder.surface_at(@position.x) {
     (@flight, @swim) = (none, next.scaled(1, 2))  // The splash takes half of its speed.
+    @slowing_from = :leap
   } else {
     @flight = next
   }

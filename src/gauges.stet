@@ -95,6 +95,7 @@ pub fn body_row(climb: Climb) -> List<Run> {
 
   effort = match climb.fish.flight {
     some(_) => "  In the air"
+    none if climb.fish.slowing_from is not none => "  Slowing {speed_text(speed)} m/s"
     none => "  {climb.activity().label} {speed_text(speed)} m/s"
   }
 

@@ -79,6 +79,7 @@ test "the gauges follow the fish at every tick of a run" (seed: Int) {
     speed = (F64(climb.fish.speed) / 50.0).to_fixed(1)
     doing = match climb.activity() {
       :leaping if climb.fish.flight is not none => "In the air"
+      _ if climb.fish.slowing_from is not none => "Slowing {speed} m/s"
       :resting => "Resting {speed} m/s"
       :holding => "Holding still {speed} m/s"
       :swimming => "Swimming {speed} m/s"

@@ -197,7 +197,8 @@ fn draw_overflow(edit frame: Frame, viewport: Viewport, level: ladder.Level) {
 fn is_lining_up(climb: Climb) -> Bool {
   climb.level() < ladder.pool_count
     and ladder.wall_face / 2 < ladder.along_pool(climb.fish.position.x) < ladder.wall_face - 600
-    and climb.activity() is not :leaping | :sprinting
+    and climb.fish.burst is none
+    and climb.fish.flight is none
 }
 
 fn draw_guide(edit frame: Frame, viewport: Viewport, forecast: Forecast) {
@@ -232,7 +233,7 @@ fn draw_fish(edit frame: Frame, viewport: Viewport, climb: Climb) {
   ticks_per_beat = match climb.activity() {
     :resting => 12
     :holding | :swimming => 4
-    :sprinting | :leaping => 1
+    :sprinting | :leaping => if climb.fish.slowing_from is none { 1 } else { 4 }
   }
 
   is_flicked = climb.ticks / ticks_per_beat % 2 == 1

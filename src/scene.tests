@@ -1,3 +1,4 @@
+import ./fish { Burst }
 import ./pilot
 
 fn picture(climb: Climb) -> List<Text> {
@@ -107,4 +108,15 @@ test "the guide shows dots for a leap that will clear the wall, and crosses for 
   }
 
   expect outcomes.size == 2
+}
+
+test "the guide is hidden during a sprint or a leap, and is back while she slows from it" {
+  var climb = Climb.new(1)
+  climb.obey(:burst(each(Burst.all)))
+  while climb.fish.slowing_from is none {
+    expect not is_lining_up(climb)
+    climb.tick()
+  }
+
+  expect is_lining_up(climb)
 }

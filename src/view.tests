@@ -219,7 +219,7 @@ fn key_to_press(run: climb.Climb, screen: Str, edit is_backing_off: Bool) -> Str
   (along, depth) = (ladder.along_pool(position.x), ladder.surface_at(position.x) - position.y)
   if along < 3200 { is_backing_off = false }
   if along > 4800 and run.body.strength > 600 and run.station.flow == 180 { is_backing_off = true }
-  if run.activity() is :leaping { return "" }
+  if run.fish.is_leaping() { return "" }
   if depth < 600 { return "s" }
   if depth > 900 { return "w" }
   if is_backing_off { "a" } else if along > 4800 { "" } else { "d" }
