@@ -257,3 +257,35 @@ test "random keys and resizes never hide the fish or a notice while the clock ru
     }
   }
 }
+
+fn Player.resize(edit self, size: (Int, Int)) {
+  @session.resize(size)
+  _ = @screen()
+}
+
+test "a run survives R, Enter and Space on a screen that's too small" {
+  var player = Player.new()
+  player.wait(60)
+  fat = player.app.climb.body.fat
+  player.resize((60, 20))
+  for key in ["r", "\r", " "] { player.press(key) }
+  player.resize((80, 24))
+  expect player.screen().contains("Paused")
+  player.press("\r")
+  expect player.screen().contains("0:03") and player.app.climb.body.fat == fat
+  expect player.app.climb.ticks == 60 and player.app.climb.fish.burst is none
+}
+
+test "the report survives Enter and R on a screen that's too small, and Q still quits" {
+  var player = Player.new()
+  player.starve()
+  closing = player.screen()
+  player.resize((60, 20))
+  for key in ["\r", "r"] { player.press(key) }
+  player.resize((80, 24))
+  expect player.screen() == closing
+  player.resize((60, 20))
+  expect not player.session.has_quit()
+  player.press("q")
+  expect player.session.has_quit()
+}
