@@ -162,14 +162,19 @@ test "the report stays up while the player is still pressing the game's keys" {
   expect player.screen().contains("Where her fat went") and player.screen().contains("seed 1)")
 }
 
-test "Q quits from the title, a pause and the report" {
-  screen = each(Screen.title, Screen.paused, Screen.report)
+fn Player.at(screen: Screen) -> Player {
   var player = Player { app: App.new(1), session: ui.Session.new((80, 24)) }
   _ = player.screen()
   if screen is not :title { player.press("\r") }
+  player.wait(2)
   if screen is :paused { player.press("p") }
   if screen is :report { player.starve() }
   expect player.app.screen == screen and not player.session.has_quit()
+  player
+}
+
+test "Q quits from the title, a pause and the report" {
+  var player = Player.at(each(Screen.title, Screen.paused, Screen.report))
   player.press("q")
   expect player.session.has_quit()
 }
@@ -287,5 +292,35 @@ test "the report survives Enter and R on a screen that's too small, and Q still 
   player.resize((60, 20))
   expect not player.session.has_quit()
   player.press("q")
+  expect player.session.has_quit()
+}
+
+const keys_but_q: List<Text> =
+  arrows + "\r \x1bprgfwasdPRGx\t".char_list().map(char => "{char}") + ["\x1bq", "\x1br"]
+
+// The keys may arrive along with the resize, before the game has drawn anything at that size.
+test "no keys on a screen that's too small change anything, then or later" (seed: Int) {
+  var rng = random.new(seed)
+  var player = Player.at(Screen.all[rng.below(4)]), untouched = copy player.app
+  untouched.pause()
+  player.session.resize([(79, 24), (80, 23), (200, 5), (1, 1), (0, 0)][rng.below(5)])
+  for _ in 0..rng.between(1, 12) {
+    if rng.chance(0.5) { player.wait(1) }
+    player.session.send_keys(keys_but_q[rng.below(keys_but_q.size)])
+  }
+
+  player.wait(1)
+  player.resize((80, 24))
+  player.wait(3)
+  (app, run) = (player.app, untouched.climb)
+  expect app.screen == untouched.screen and app.seed == 1 and app.shows_guide
+  expect app.climb.ticks == run.ticks and app.climb.fish == run.fish and app.climb.body == run.body
+  expect not player.session.has_quit()
+}
+
+test "Q quits at once from a screen that's too small, whatever it hides" {
+  var player = Player.at(each(Screen.all))
+  player.session.resize(each((79, 24), (80, 23), (1, 1), (0, 0)))
+  player.press(each("q", "Q"))
   expect player.session.has_quit()
 }
