@@ -6,8 +6,6 @@ SPEC.md is a brief, so these were decided without the owner.
 - **Do the turbines raise or lower the flow in the ladder?** Here they raise it. A surge makes the
   low openings harder and the walls easier, so there's something to time either way.
 - **What happens when the fat runs out?** The run ends with no eggs, and still shows its map.
-- **Should keys work on a screen that's too small?** Here they do, though it only offers Q. So R
-  starts over, and Enter leaves a hidden report for a new run. The alternative is to take only Q.
 - **Should the leap guide show wherever a leap would clear?** Here it shows from the middle of a
   pool to 60 cm short of the wall, and not during a sprint. A few leaps from further back, or out of
   a sprint, clear the wall with no `●●●`.
@@ -23,6 +21,7 @@ SPEC.md is a brief, so these were decided without the owner.
 6. The closing screen accounts for all of my fat, each part under what I was really doing, and more
    fat never means fewer eggs.
 7. I never end up inside the concrete, and the ladder can be climbed whatever the turbines do.
+8. Nothing that I press on a screen that's too small changes my run or its closing screen.
 
 ## Other rules
 - In the water, her speed is the faster of how hard she swims and how fast the water goes past her,
@@ -59,5 +58,6 @@ SPEC.md is a brief, so these were decided without the owner.
   "Leaping".
 - Alt and any key counts as Esc, since a terminal sends the same for Esc and a quick second key.
 - Starting over leaves the leap guide hidden or shown.
-- A terminal that's too small pauses the game, so that no notice can be missed.
+- A terminal that's too small pauses the game, so that no notice can be missed. While it's too
+  small, Q and Ctrl-C quit, and every other key does nothing, then or later. That includes Ctrl-Z.
 - Nothing is saved between runs.

@@ -70,3 +70,17 @@ test "a seed that can't be used is refused before the game starts" {
   Env.arguments = ["--seed", each("-1", "4294967296", "seven")]
   expect main() == 2 and Stdout.out.is_empty()
 }
+
+test "Ctrl-C and Q quit from a screen that's too small, and Ctrl-Z doesn't suspend it" {
+  run_as_written()
+  (key, exit_code) = each(("\x03", 130), ("q", 0))
+  Stdin.after(1s, "\r")
+  Terminal.after(2s, 60, 20)
+  Signals.after(2s, :winch)
+  Stdin.after(3s, "\x1a")
+  Stdin.after(4s, key)
+  expect main() == exit_code and Stdout.out.contains("columns")
+
+  // The shell's screen is put back only at the end.
+  expect Stdout.out.utf8_lossy().count("\x1b[?1049l") == 1
+}

@@ -32,20 +32,43 @@ pub fn show(edit app: App) {
   claim App.tick.calls.size <= 1
   claim before App.tick(_) { ui.every(_, 50ms) returned true }
 
-  ui.with_size((columns, rows) => {
-    // Time stands still on a screen that could hide an announcement.
-    if columns < min_columns or rows < min_rows {
-      app.pause()
-      ui.text("This game needs {min_columns} columns and {min_rows} rows. Press Q to quit.")
-    } else {
-      show_screen(edit app)
-    }
-  })
+  ui.with_size((columns, rows) => show_at_size(edit app, columns, rows))
+}
 
+fn show_at_size(edit app: App, columns: Int, rows: Int) {
+  // Whatever is pressed, a screen that's too small does nothing to the game but pause it.
+  claim if columns < 80 or rows < 24 {
+    identical(app.climb, old app.climb)
+      and app.seed == old app.seed
+      and app.shows_guide == old app.shows_guide
+      and if old app.screen is :playing {
+        app.screen is :paused
+      } else {
+        app.screen == old app.screen
+      }
+  }
+
+  if columns < min_columns or rows < min_rows {
+    // Time stands still on a screen that could hide an announcement.
+    app.pause()
+    show_too_small()
+    return
+  }
+
+  show_screen(edit app)
   ui.intercept_keys(event => {
     key = key_in(event) else return false
     handle_key(edit app, key)
     true
+  })
+}
+
+// It takes every key but Ctrl-C, which it leaves for the event loop to quit on.
+fn show_too_small() {
+  ui.text("This game needs {min_columns} columns and {min_rows} rows. Press Q to quit.")
+  ui.intercept_keys(event => {
+    if key_in(event) == :char('q') { ui.quit() }
+    event is not :key(:char('c'), :ctrl)
   })
 }
 

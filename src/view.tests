@@ -305,10 +305,15 @@ test "no keys on a screen that's too small change anything, then or later" (seed
   untouched.pause()
   player.session.resize([(79, 24), (80, 23), (200, 5), (1, 1), (0, 0)][rng.below(5)])
   for _ in 0..rng.between(1, 12) {
-    if rng.chance(0.5) { player.wait(1) }
+    if rng.chance(0.5) {
+      _ = player.screen()
+      player.wait(1)
+    }
+
     player.session.send_keys(keys_but_q[rng.below(keys_but_q.size)])
   }
 
+  _ = player.screen()
   player.wait(1)
   player.resize((80, 24))
   player.wait(3)
@@ -323,4 +328,10 @@ test "Q quits at once from a screen that's too small, whatever it hides" {
   player.session.resize(each((79, 24), (80, 23), (1, 1), (0, 0)))
   player.press(each("q", "Q"))
   expect player.session.has_quit()
+}
+
+test "a key that's typed before the first frame still counts" {
+  var player = Player { app: App.new(1), session: ui.Session.new((80, 24)) }
+  player.press("\r")
+  expect player.app.screen is :playing
 }
