@@ -120,3 +120,13 @@ test "the guide is hidden during a sprint or a leap, and is back while she slows
 
   expect is_lining_up(climb)
 }
+
+// She swims the length of the first pool, whose wall is 5,200 from its end.
+test "the guide shows from the middle of a pool to 60 cm short of the wall" {
+  var climb = Climb.new(1)
+  while climb.fish.position.x < 4900 {
+    expect is_lining_up(climb) == (2600 < climb.fish.position.x < 4600)
+    climb.obey(:steer(:upstream))
+    climb.tick()
+  }
+}
