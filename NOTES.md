@@ -1,14 +1,7 @@
 # Notes
 
 ## Open questions
-SPEC.md is a brief, so these were decided without the owner.
-
-- **Do the turbines raise or lower the flow in the ladder?** Here they raise it. A surge makes the
-  low openings harder and the walls easier, so there's something to time either way.
-- **What happens when the fat runs out?** The run ends with no eggs, and still shows its map.
-- **Should the leap guide show wherever a leap would clear?** Here it shows from the middle of a
-  pool to 60 cm short of the wall, and not during a sprint. A few leaps from further back, or out of
-  a sprint, clear the wall with no `●●●`.
+None.
 
 ## Rules that must always hold
 1. My fat only falls. Nothing that I do in a run brings any back.
@@ -39,8 +32,9 @@ SPEC.md is a brief, so these were decided without the owner.
   breaks off either one.
 - Gravity is about two thirds of Earth's. She bounces off a wall's face, and skids over its top at
   0.8 m/s or more.
-- No, one or two turbines give 100%, 140% or 180% of the flow. They change every 8 to 12 seconds,
-  and swing from none to both and back.
+- The turbines raise the flow: no, one or two give 100%, 140% or 180% of it. They change every 8 to
+  12 seconds, and swing from none to both and back.
+- Running out of fat ends the run with no eggs, and still shows its map.
 - Eggs are in proportion to the fat that's left, up to 5,000. The run ends a meter into the lake,
   and that meter counts toward the last pool on the map.
 - The report's shares are whole percentages that add up to 100. What's left over is rounded to the
@@ -57,6 +51,8 @@ SPEC.md is a brief, so these were decided without the owner.
   otherwise "Swimming" during a stroke and "Holding still" between strokes. The air counts as
   "Leaping".
 - Alt and any key counts as Esc, since a terminal sends the same for Esc and a quick second key.
+- The leap guide shows from the middle of a pool to 60 cm short of the wall, and not during a sprint
+  or a leap. It does show while she's slowing. A few leaps clear the wall without it.
 - Starting over leaves the leap guide hidden or shown.
 - A terminal that's too small pauses the game, so that no notice can be missed. While it's too
   small, Q and Ctrl-C quit, and every other key does nothing, then or later. That includes Ctrl-Z.

@@ -8,7 +8,8 @@ becomes eggs, and a map shows where the rest went. A run takes two or three minu
     tmp/main
     tmp/main --seed 7    # the same turbine schedule every time
 
-It needs 80 columns and 24 rows, and draws twice as large from 128 by 44.
+It needs 80 columns and 24 rows, and draws twice as large from 128 by 44. On a screen that's too
+small it pauses, and takes only Q and Ctrl-C.
 
 | Key | What it does |
 |-|-|
@@ -21,7 +22,11 @@ It needs 80 columns and 24 rows, and draws twice as large from 128 by 44.
 There are two ways past each wall. **To go over,** start about four rows down and just short of the
 green upwelling, and leap when the guide turns to `●●●`. The high walls need a surge. **To go
 under,** rest in the corner above the opening, drop into the jet when the turbines are off, and
-sprint. The darkest water is slack enough to rest in, and riding an eddy (`›`) costs little.
+sprint. The darkest water is slack enough to rest in, and riding an eddy (`›`) costs little. Leaning
+on a wall or the surface saves nothing, since she still pays for the water that goes past her.
+
+The leap guide shows from the middle of a pool to 60 cm short of the wall, and not during a sprint
+or a leap. A few leaps from further back, or out of a sprint, clear the wall without it.
 
 ## What's proved
 A run moves in ticks of a twentieth of a second. These hold for every tick and every key of every
@@ -29,13 +34,15 @@ run, unless it panics.
 
 | | Proved | Only tested |
 |-|-|-|
-| Time | Each beat of the timer is one tick at most, and there are none during a pause. Short of starting over, no key by itself changes her fat, her strength, her place or the station | That the clock does run, and that a small screen pauses it |
-| Fat | It never rises. A tick in the water costs by how fast she swims, and faster never costs less. A tick in the air costs the same as keeping still in still water | What the cost of living is |
-| Swimming | In open water she moves by the velocity that she pays for plus the current, so to hold still she has to match the current. That isn't so when she's pressed against concrete or the surface | What each key makes her do, and how she moves along concrete or the surface |
-| Strength | It comes back whenever she rests in the water, and at no other time. It falls just when she swims faster than she can keep up. With none left, a sprint or the run-up to a leap ends, and no key starts one. In the water, any strength is enough to start one | Which speeds those are, how fast a sprint goes, and that she slows down after it |
+| Time | Each beat of the timer is one tick at most, and there are none during a pause. Short of starting over, no key by itself changes her fat, her strength, her place or the station | That the clock does run |
+| Small screens | Under 80 by 24, the game pauses, and no key changes the run or which screen is up | That the game is told the terminal's true size, and that Q and Ctrl-C quit and no other key does |
+| Fat | It never rises. A tick in the water costs by her speed, and faster never costs less. A tick in the air costs the same as keeping still in still water | What the cost of living is |
+| Swimming | Wherever she is in the water, her speed is the faster of how hard she swims and how fast the water goes past her, rounded down to 2 cm/s. So she never pays for less than that water, whatever she leans on. In open water she moves by the velocity that she pays for plus the current, so to hold still she has to match the current | What each key makes her do, how she moves along concrete or the surface, and the speed on the gauge |
+| Strength | It comes back whenever her speed in the water is 0.3 m/s or less, and at no other time, so never while faster water goes past her. It falls just when her speed is more than she can keep up. With none left, a sprint or the run-up to a leap ends, and no key starts one. In the water, any strength is enough to start one | Which speed tires her, how fast a sprint goes, and that she loses that speed after it |
+| Slowing | She's slowing from when a sprint or a run-up ends in the water, or a leap splashes down, until she's slow enough to rest, comes to the speed that she's aiming for, or starts another. A stroke doesn't cut it short | Which speed a stroke or holding still aims for, and the word on the gauge |
 | Leaps | She takes off with her own velocity plus the current at that place and moment. After that, only gravity changes her flight until she meets concrete or water | Bounces, skids and splashes, and that she's soon back in the water |
 | Notices | The turbines change only when a five-second notice runs out, and as that notice said. The flow only moves toward what the running turbines call for, and has settled before the next notice | The three flows, how often they come round, and the notice on the screen |
-| The map | The fat that's left and the fat that's recorded add up to what she started with. Each tick's fat is recorded for the pool that she's in, or for the last one in the lake. The percentages add up to 100, and what burned more never gets a smaller one | Which square and activity it's put down to, that each percentage is within a point of the truth, and the map and account on the screen |
+| The map | The fat that's left and the fat that's recorded add up to what she started with. Each tick's fat is recorded for the pool that she's in, or for the last one in the lake. It goes under "Sprinting" just if she's sprinting or slowing from a sprint, under "Leaping" just if she's leaping or slowing from a leap, and otherwise under "Resting" just if she's slow enough to rest. The percentages add up to 100, and what burned more never gets a smaller one | Which square it's put down to, whether the rest is "Swimming" or "Holding still", that each percentage is within a point of the truth, and the map and account on the screen |
 | Eggs | She lays some just if she gets a meter into the lake with fat left, in proportion to her fat. Of two finished runs, the one with more fat never lays fewer | The number on the screen |
 | Concrete | She's never inside a wall or the floor, or past the closed end | That she's never fast enough to pass through a wall in one tick, the heights of the pools, and the slope of the floor |
 | Currents | At any flow, both top corners of each pool are slack enough to rest in, and its jet fills its opening | The upwellings, the eddies and how a jet spreads |
