@@ -13,8 +13,13 @@ None.
 5. The flow never changes without five seconds' warning, and the warning is true.
 6. The closing screen accounts for all of my fat, each part under what I was really doing, and more
    fat never means fewer eggs.
-7. I never end up inside the concrete, and the ladder can be climbed whatever the turbines do.
+7. I never end up inside the concrete, and every ladder can be climbed whatever the turbines do.
 8. Nothing that I press on a screen that's too small changes my run or its closing screen.
+9. A ladder's number alone decides its pools, and the seed alone decides the turbines.
+10. Par is a run that I could really have played: the same keys, on that ladder and seed, lay exactly
+    those eggs. Nothing that I do changes it. She presses one key a tick at most, knows of no flow
+    change before its notice, and always reaches the lake.
+11. The scorecard accounts for every egg, mine and par's.
 
 ## Other rules
 - In the water, her speed is the faster of how hard she swims and how fast the water goes past her,
@@ -56,4 +61,26 @@ None.
 - Starting over leaves the leap guide hidden or shown.
 - A terminal that's too small pauses the game, so that no notice can be missed. While it's too
   small, Q and Ctrl-C quit, and every other key does nothing, then or later. That includes Ctrl-Z.
+- `--ladder` takes and refuses the same values as `--seed`. Ladder 0 is the default, and the original.
+- Every other ladder has eight differently named pools. Each has a wall of 60, 80 or 100 cm, a calm
+  jet of 0.6 to 1.9 m/s, and its own upwelling and eddy. Every wall can be leaped, and every opening
+  passed, at some flow. At least three walls can't be leaped in calm water, and have a jet of 0.9 m/s
+  or less. At least three, including the first, are 60 cm, can be leaped in calm water, and have a
+  jet of 1.5 m/s or more.
+- L picks a different ladder at random, from 1 to 999,999. On the title screen it keeps the seed and
+  waits. On the closing screen it starts a run with a new seed. During a run or a pause it does
+  nothing. Enter and R keep the ladder. The title, pause and closing screens show both numbers.
+- Par goes over or under each wall according to the water that she finds. Over seeds 1 to 100 she
+  averages at least 3,450 eggs on ladder 0. Over ladders 1 to 100, with seed 7, she goes under at
+  least one wall in eight, and averages more than she would by leaps alone.
+- The closing screen comes up within half a second, and always opens on the map. Tab switches between
+  that and the scorecard. Both give par, and how far behind or ahead of it I am.
+- On the scorecard, a pool costs the fat that the map records there, rounded up or down to whole
+  eggs, so that each fish's costs add up to 5,000 less what she lays. The largest fractions are
+  rounded up, the first pool's on a tie.
+- The difference is my cost less par's, so "+12" is 12 eggs lost. A wall that isn't behind me has "-"
+  for my route and the difference, even if I was once past it. A pool that I never entered also has
+  "-" for my cost. The last row's difference is that of the two totals, even if I starved.
+- Of the rows that have a difference, the one where I lost most is marked, the first on a tie. With
+  no loss, none is.
 - Nothing is saved between runs.
