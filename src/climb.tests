@@ -415,3 +415,22 @@ test "the gauge and the account say what she's really doing, at every key and ti
       == before.body.fat - climb.body.fat
   }
 }
+
+// These were recorded when there was only one ladder.
+test "the same keys go just as far as they always have on the original ladder" {
+  (seed, by_leaps, by_openings, by_flailing) = each(
+    (1, (1808, 76_722), (3864, 29_518), (3692, Vector { x: 4981, y: -458 })),
+    (7, (2177, 73_068), (4433, 23_876), (4032, Vector { x: 4974, y: -50 })),
+    (8, (1838, 78_240), (3489, 33_138), (4039, Vector { x: 4996, y: -135 })),
+  )
+  (over, under) = (pilot.play(seed, :over), pilot.play(seed, :under))
+  expect (over.ticks, over.body.fat) == by_leaps and (under.ticks, under.body.fat) == by_openings
+
+  var climb = Climb.new(seed), rng = random.new(seed)
+  while climb.ending() is none {
+    pilot.flail(edit climb, edit rng)
+    climb.tick()
+  }
+
+  expect (climb.ticks, climb.fish.position) == by_flailing
+}
