@@ -1,5 +1,6 @@
 // What the program holds besides the run itself. This module knows nothing about keys.
 import ./climb { Climb, Command }
+import ./ladder { Ladder }
 import ./scene
 import ./vector { Vector }
 
@@ -17,16 +18,16 @@ pub type App {
   // Short of starting over, only the clock moves a run on.
   claim every method except [tick, restart] { climb.is_same_moment(old @climb, @climb) }
 
-pub fn App.new(seed: u32) -> App {
-  claim result.seed == seed and identical(result.climb, Climb.new(seed))
+pub fn App.new(ladder: Ladder, seed: u32) -> App {
+  claim result.seed == seed and identical(result.climb, Climb.new(ladder, seed))
 
-  App { seed, climb: Climb.new(seed), camera: scene.center_of(0) }
+  App { seed, climb: Climb.new(ladder, seed), camera: scene.center_of(ladder, 0) }
 }
 
-pub fn App.restart(edit self, seed: u32) {
-  claim @seed == seed and identical(@climb, Climb.new(seed))
+pub fn App.restart(edit self, ladder: Ladder, seed: u32) {
+  claim @seed == seed and identical(@climb, Climb.new(ladder, seed))
 
-  self = App { ..App.new(seed), screen: :playing, shows_guide: @shows_guide }
+  self = App { ..App.new(ladder, seed), screen: :playing, shows_guide: @shows_guide }
 }
 
 pub fn App.resume(edit self) {
@@ -59,6 +60,6 @@ pub fn App.tick(edit self) {
   if @climb.ending() is not none { @screen = :report }
 
   // The camera stays still within a pool, and glides to the next.
-  gap = scene.center_of(@climb.level()).minus(@camera)
+  gap = scene.center_of(@climb.ladder(), @climb.level()).minus(@camera)
   @camera = @camera.plus(gap.limited_to(gap.length() / 8 + 40))
 }

@@ -1,8 +1,8 @@
-// One run up the ladder: the fish, its body and the power station, a tick at a time.
+// One run up a ladder: the fish, its body and the power station, a tick at a time.
 import ./body { Activity, Body, Expense }
 import ./current
 import ./fish { Burst, Direction, Fish }
-import ./ladder
+import ./ladder { Ladder }
 import ./station { Station }
 import ./vector { Vector }
 
@@ -29,6 +29,7 @@ pub type Climb {
   pub readonly routes: List<Route> = [],
 }
   claim every method { @body.fat <= old @body.fat }
+  claim every method { identical(@fish.ladder, old @fish.ladder) }
 
   // Nothing starts a sprint or a leap without strength, even for the moment between two ticks.
   claim every method {
@@ -47,16 +48,18 @@ pub spec fn is_same_moment(before: Climb, after: Climb) -> Bool {
     and after.routes == before.routes
 }
 
-pub fn Climb.new(seed: Int) -> Climb {
-  claim identical(result.station, Station.new(seed))
+pub fn Climb.new(take ladder: Ladder, seed: Int) -> Climb {
+  claim identical(result.ladder(), ladder) and identical(result.station, Station.new(seed))
 
-  Climb { fish: Fish.new(start), body: Body.new(), station: Station.new(seed) }
+  Climb { fish: Fish.new(ladder, start), body: Body.new(), station: Station.new(seed) }
 }
+
+pub fn Climb.ladder(self) -> read Ladder { @fish.ladder }
 
 pub fn Climb.level(self) -> ladder.Level { ladder.level_at(@fish.position.x) }
 
 // The water's velocity where the fish is.
-pub fn Climb.current(self) -> Vector { current.at(@fish.position, @station.flow) }
+pub fn Climb.current(self) -> Vector { current.at(@ladder(), @fish.position, @station.flow) }
 
 pub fn Climb.ending(self) -> Ending? {
   claim (result == :starved) == (@body.fat == 0)
@@ -85,7 +88,7 @@ pub fn Climb.obey(edit self, command: Command) {
 }
 
 pub fn Climb.tick(edit self) {
-  spec water = current.at(old @fish.position, old @station.flow)
+  spec water = current.at(old @fish.ladder, old @fish.position, old @station.flow)
 
   // Whatever it leans on, it never pays for less than the water that goes past it, and can't rest
   // while that's faster than 0.3 m/s.
@@ -111,6 +114,7 @@ pub fn Climb.tick(edit self) {
   claim if (old self).ending() is none
       and old @fish.flight is none
       and fish.is_open_water(
+        @fish.ladder,
         old @fish.position,
         (old @fish.position).plus(@fish.swim.plus(water)),
       ) {
@@ -121,7 +125,11 @@ pub fn Climb.tick(edit self) {
   // To hold still in open water, it has to match the current.
   claim if (old self).ending() is none
       and old @fish.flight is none
-      and fish.is_open_water(old @fish.position, (old @fish.position).plus(@fish.swim.plus(water)))
+      and fish.is_open_water(
+        @fish.ladder,
+        old @fish.position,
+        (old @fish.position).plus(@fish.swim.plus(water)),
+      )
       and @fish.position == old @fish.position {
     @fish.swim.plus(water) == Vector {}
   }
@@ -152,7 +160,7 @@ pub fn Climb.tick(edit self) {
   // What it burns is recorded in the square where it is, and no other record changes.
   claim every expense: Expense {
     activity: Activity = if old @fish.flight is none { @activity() } else { :leaping }
-    added = if expense == expense_at(@fish.position, activity) {
+    added = if expense == expense_at(@fish.ladder, @fish.position, activity) {
       old @body.fat - @body.fat
     } else {
       0
@@ -174,9 +182,9 @@ pub fn Climb.tick(edit self) {
   was_in_water = @fish.flight is none
   @fish.tick(@current(), @body.strength > 0)
   if was_in_water {
-    @body.exert(@fish.speed, expense_at(@fish.position, @activity()))
+    @body.exert(@fish.speed, expense_at(@fish.ladder, @fish.position, @activity()))
   } else {
-    @body.exert(none, expense_at(@fish.position, :leaping))
+    @body.exert(none, expense_at(@fish.ladder, @fish.position, :leaping))
   }
 
   @station.tick()
@@ -203,15 +211,15 @@ pub fn Climb.activity(self) -> Activity {
 }
 
 // The top row of a pool's map includes the air above it.
-fn expense_at(position: Vector, activity: Activity) -> Expense {
+fn expense_at(on: Ladder, position: Vector, activity: Activity) -> Expense {
   claim 0 <= result.pool < ladder.pool_count
   claim 0 <= result.column < map_columns and 0 <= result.row < map_rows
   claim result.pool == min(ladder.level_at(position.x), ladder.pool_count - 1)
   claim result.activity == activity
 
   x = position.x.clamp(0, ladder.pool_count * ladder.pool_length - 1)
-  depth = ladder.surface_at(x) - position.y
-  row = depth * map_rows / (ladder.surface_at(x) - ladder.floor_at(x))
+  depth = on.surface_at(x) - position.y
+  row = depth * map_rows / (on.surface_at(x) - on.floor_at(x))
   Expense {
     pool: ladder.level_at(x),
     column: ladder.along_pool(x) * map_columns / ladder.pool_length,

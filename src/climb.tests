@@ -1,5 +1,6 @@
 import random
 import ./gauges
+import ./ladders { original }
 import ./pilot
 
 fn Climb.wait(edit self, seconds: Int) {
@@ -22,7 +23,11 @@ test "the ladder can be climbed by any mix of the two" (seed: Int, routes: [Rout
 
 // The fat that two seconds of holding still cost at this spot in the first pool.
 fn cost_of_holding(from_wall: Int, depth: Int) -> Int {
-  var climb = Climb { ..Climb.new(1), fish: Fish.new(pilot.spot(0, from_wall, depth)) }
+  var climb = Climb {
+    ..Climb.new(original, 1),
+    fish: Fish.new(original, pilot.spot(0, from_wall, depth)),
+  }
+
   climb.wait(1)
   (position, fat) = (climb.fish.position, climb.body.fat)
   climb.wait(2)
@@ -38,9 +43,9 @@ test "holding still costs far more in the jet than in a corner" {
 // The second pool's jet is 85 with the turbines off, and 153 with both running.
 test "a sprint that gets through an opening in calm water fails in a surge" {
   (flow, level) = each((100, 2), (180, 1))
-  var climb = Climb.new(1)
+  var climb = Climb.new(original, 1)
   pilot.wait_until(edit climb, now => now.station.flow == flow)
-  climb = Climb { ..climb, fish: Fish.new(pilot.spot(1, 300, 1500)), routes: [:over] }
+  climb = Climb { ..climb, fish: Fish.new(original, pilot.spot(1, 300, 1500)), routes: [:over] }
   for _ in 0..40 {
     climb.obey(:burst(:sprint))
     climb.tick()
@@ -50,7 +55,7 @@ test "a sprint that gets through an opening in calm water fails in a surge" {
 }
 
 test "a sprint that's kept up lasts just until the strength is gone" {
-  var climb = Climb.new(1)
+  var climb = Climb.new(original, 1)
   for _ in 0..30 {
     had_strength = climb.body.strength > 0
     climb.obey(:burst(:sprint))
@@ -63,17 +68,22 @@ test "a sprint that's kept up lasts just until the strength is gone" {
 }
 
 test "a fish that dawdles behind an opening in a surge is swept back down" {
-  var climb = Climb.new(1)
+  var climb = Climb.new(original, 1)
   pilot.wait_until(edit climb, now => now.station.flow == 180)
-  climb = Climb { ..climb, fish: Fish.new(pilot.spot(1, -450, 1500)), routes: [:over, :under] }
+  climb = Climb {
+    ..climb,
+    fish: Fish.new(original, pilot.spot(1, -450, 1500)),
+    routes: [:over, :under],
+  }
+
   climb.wait(2)
   expect climb.level() == 1 and climb.routes == [:over]
 }
 
 test "fat is put on the map where it's burned" {
   var climb = Climb {
-    ..Climb.new(1),
-    fish: Fish.new(pilot.spot(2, 300, 500)),
+    ..Climb.new(original, 1),
+    fish: Fish.new(original, pilot.spot(2, 300, 500)),
     routes: [:over, :over],
   }
 
@@ -86,8 +96,8 @@ test "a pool's map has eight equal columns, and four equal rows from the surface
   pool = each(0..ladder.pool_count)
   for along in 0..5600 by 50 {
     x = pool * 5600 + along
-    surface = ladder.surface(pool)
-    depth = surface - ladder.floor_at(x)
+    surface = original.surface(pool)
+    depth = surface - original.floor_at(x)
     for (percent, row) in [
       (-50, 0),
       (24, 0),
@@ -98,7 +108,7 @@ test "a pool's map has eight equal columns, and four equal rows from the surface
       (76, 3),
       (100, 3),
     ] {
-      expect expense_at(Vector { x, y: surface - depth * percent / 100 }, :holding)
+      expect expense_at(original, Vector { x, y: surface - depth * percent / 100 }, :holding)
         == Expense { pool, column: along / 700, row, activity: :holding }
     }
   }
@@ -107,7 +117,7 @@ test "a pool's map has eight equal columns, and four equal rows from the surface
 // The lake's surface is a meter above the last pool's.
 test "the lake counts toward the last pool's last column, at the same height" {
   (depth, row) = each((100, 0), (1000, 0), (2000, 2), (2500, 3))
-  expect expense_at(pilot.spot(ladder.pool_count, 4300, depth), :swimming)
+  expect expense_at(original, pilot.spot(ladder.pool_count, 4300, depth), :swimming)
     == Expense { pool: 7, column: 7, row, activity: :swimming }
 }
 
@@ -123,7 +133,11 @@ table activity_after(depth: Int, command: Command?) -> Activity {
 
 test "fat is put down to what the player is doing" (command: Command?) {
   depth = each(500, 1500)
-  var climb = Climb { ..Climb.new(1), fish: Fish.new(pilot.spot(0, 300, depth)) }
+  var climb = Climb {
+    ..Climb.new(original, 1),
+    fish: Fish.new(original, pilot.spot(0, 300, depth)),
+  }
+
   if command is some(given) { climb.obey(given) }
   for _ in 0..4 { climb.tick() }
   expect climb.activity() == activity_after(depth, command)
@@ -131,7 +145,7 @@ test "fat is put down to what the player is doing" (command: Command?) {
 }
 
 test "each tick in the air, up to the splash, costs the least and counts as leaping" {
-  var climb = Climb.new(1), airborne = 0
+  var climb = Climb.new(original, 1), airborne = 0
   climb.obey(:burst(:leap))
   pilot.wait_until(edit climb, now => now.fish.flight is not none)
   (fat, strength) = (climb.body.fat, climb.body.strength)
@@ -145,7 +159,7 @@ test "each tick in the air, up to the splash, costs the least and counts as leap
 }
 
 test "a fish that never sets off starves, and lays nothing" {
-  var climb = Climb.new(1)
+  var climb = Climb.new(original, 1)
   climb.wait(624)
   expect climb.ending() is none
   climb.wait(1)
@@ -154,7 +168,7 @@ test "a fish that never sets off starves, and lays nothing" {
 
 // The prover covers single ticks, so this looks at what takes many.
 test "no flailing strands the fish in the air, or loses track of its route" (seed: Int) {
-  var climb = Climb.new(seed), rng = random.new(seed), airborne = 0
+  var climb = Climb.new(original, seed), rng = random.new(seed), airborne = 0
   while climb.ending() is none {
     pilot.flail(edit climb, edit rng)
     if rng.chance(0.002) { climb.wait(5) }
@@ -162,7 +176,7 @@ test "no flailing strands the fish in the air, or loses track of its route" (see
     airborne = if climb.fish.flight is none { 0 } else { airborne + 1 }
     expect airborne < 3 * station.ticks_per_second and climb.routes.size == climb.level()
     expect climb.fish.flight is not none
-      or climb.fish.position.y < ladder.surface_at(climb.fish.position.x)
+      or climb.fish.position.y < original.surface_at(climb.fish.position.x)
   }
 }
 
@@ -171,8 +185,8 @@ test "she never moves far enough in a tick to pass through a wall" (seed: Int) {
   var rng = random.new(seed)
   level = rng.below(ladder.pool_count)
   var climb = Climb {
-    ..Climb.new(seed),
-    fish: Fish.new(pilot.spot(level, rng.between(300, 4900), rng.between(100, 1600))),
+    ..Climb.new(original, seed),
+    fish: Fish.new(original, pilot.spot(level, rng.between(300, 4900), rng.between(100, 1600))),
     routes: List.filled(level, Route.over),
   }
 
@@ -188,7 +202,12 @@ test "she never moves far enough in a tick to pass through a wall" (seed: Int) {
 // cross it.
 test "a hop that falls back onto a wall doesn't leave the fish lying there" {
   delay = each(0..10)
-  var climb = Climb { ..Climb.new(1), fish: Fish.new(pilot.spot(1, 4700, 50)), routes: [:over] }
+  var climb = Climb {
+    ..Climb.new(original, 1),
+    fish: Fish.new(original, pilot.spot(1, 4700, 50)),
+    routes: [:over],
+  }
+
   for _ in 0..20 {
     climb.obey(:steer(:downstream))
     climb.obey(:steer(:up))
@@ -202,7 +221,7 @@ test "a hop that falls back onto a wall doesn't leave the fish lying there" {
 }
 
 test "a leap goes just where its forecast said, unless the fish turns back" {
-  var climb = Climb.new(1)
+  var climb = Climb.new(original, 1)
   (from_wall, clears_wall) = each((1600, true), (3000, false), (400, false))
   pilot.swim_to(edit climb, pilot.spot(0, from_wall, 750))
   forecast = climb.forecast_leap()
@@ -227,10 +246,10 @@ fn Climb.gauge(self) -> Text {
 
 // A run in which she's put at `position` as soon as the flow is `flow`.
 fn placed(position: Vector, flow: station.Flow = 100) -> Climb {
-  var climb = Climb.new(1)
+  var climb = Climb.new(original, 1)
   pilot.wait_until(edit climb, now => now.station.flow == flow)
   routes = List.filled(ladder.level_at(position.x), Route.over)
-  Climb { ..climb, fish: Fish.new(position), routes }
+  Climb { ..climb, fish: Fish.new(original, position), routes }
 }
 
 fn Climb.hold(edit self, key: Direction?, ticks: Int) {
@@ -243,7 +262,10 @@ fn Climb.hold(edit self, key: Direction?, ticks: Int) {
 // Tires her a little and lets her settle, and then holds a key for two seconds, in which she
 // mustn't move. Returns the fat that they cost, and the strength that they brought back.
 fn Climb.lean(edit self, key: Direction?) -> (Int, Int) {
-  for _ in 0..5 { @body.exert(160, expense_at(@fish.position, :sprinting)) }
+  for _ in 0..5 {
+    @body.exert(160, expense_at(original, @fish.position, :sprinting))
+  }
+
   @hold(key, 5)
   (position, fat, strength) = (@fish.position, @body.fat, @body.strength)
   @hold(key, 40)
@@ -258,7 +280,7 @@ test "holding Up at the top of an upwelling costs as much as holding still there
 }
 
 // Against the back of the wall that leads into High Sill, 52 cm above the floor.
-const behind_wall = Vector { x: 11_400, y: ladder.floor_at(11_400) + 520 }
+const behind_wall = Vector { x: 11_400, y: original.floor_at(11_400) + 520 }
 
 test "holding Left against the back of a wall costs what the current there does" {
   var climb = placed(behind_wall)
@@ -292,7 +314,7 @@ fn Climb.burned_by(self, activity: Activity) -> Int {
 }
 
 test "slowing down from a sprint is called that, and is part of the sprint's cost" {
-  var climb = Climb.new(7)
+  var climb = Climb.new(original, 7)
   climb.obey(:burst(:sprint))
   expect climb.watch(14).all(gauge => gauge.starts_with("Sprinting"))
   expect climb.watch(5) == ["2.7", "2.2", "1.7", "1.2", "0.7"].map(speed => "Slowing {speed} m/s")
@@ -301,7 +323,7 @@ test "slowing down from a sprint is called that, and is part of the sprint's cos
 }
 
 test "slowing down from a splash is called that, and is part of the leap's cost" {
-  var climb = Climb.new(7)
+  var climb = Climb.new(original, 7)
   pilot.leap(edit climb)
   expect climb.gauge() == "Slowing 1.7 m/s"
   expect climb.watch(2) == ["Slowing 1.3 m/s", "Slowing 0.9 m/s"]
@@ -311,7 +333,7 @@ test "slowing down from a splash is called that, and is part of the leap's cost"
 }
 
 test "she slows when her strength is gone, and no key changes that" {
-  var climb = Climb.new(7)
+  var climb = Climb.new(original, 7)
   while climb.body.strength > 0 {
     climb.obey(:burst(:sprint))
     climb.tick()
@@ -426,7 +448,7 @@ test "the same keys go just as far as they always have on the original ladder" {
   (over, under) = (pilot.play(seed, :over), pilot.play(seed, :under))
   expect (over.ticks, over.body.fat) == by_leaps and (under.ticks, under.body.fat) == by_openings
 
-  var climb = Climb.new(seed), rng = random.new(seed)
+  var climb = Climb.new(original, seed), rng = random.new(seed)
   while climb.ending() is none {
     pilot.flail(edit climb, edit rng)
     climb.tick()

@@ -5,7 +5,9 @@
 //           --> return flow -->    ^ ^         #
 //     <-- intake      <----------- jet <-------- opening
 import ./body
-import ./ladder { Pool }
+import ./ladder {
+  Ladder, Pool, along_pool, clearance, level_at, opening_height, pool_count, wall_face,
+}
 import ./station { Flow }
 import ./vector { Vector }
 
@@ -13,18 +15,18 @@ import ./vector { Vector }
 const full = 1000
 
 // Both the jet and the intake run this far above the floor.
-const jet_height = ladder.opening_height / 2
+const jet_height = opening_height / 2
 
 // A place in a pool. `from_wall` is negative inside the opening.
 data Place { along: Int, from_wall: Int, height: Int, depth: Int }
 
 // The velocity of the water at a point, which is zero in the air.
-pub fn at(point: Vector, flow: Flow) -> Vector {
-  level = ladder.level_at(point.x)
-  along = ladder.along_pool(point.x)
+pub fn at(ladder: Ladder, point: Vector, flow: Flow) -> Vector {
+  level = level_at(point.x)
+  along = along_pool(point.x)
   place = Place {
     along,
-    from_wall: ladder.wall_face - along,
+    from_wall: wall_face - along,
     height: point.y - ladder.floor_at(point.x),
     depth: ladder.surface(level) - point.y,
   }
@@ -41,18 +43,17 @@ pub fn at(point: Vector, flow: Flow) -> Vector {
 }
 
 // These are the top 80 cm of each end of a pool.
-pub proof fn the_corners_are_slack_at_any_flow(point: Vector, flow: Flow) {
+pub proof fn the_corners_are_slack_at_any_flow(ladder: Ladder, point: Vector, flow: Flow) {
   require 0 <= ladder.surface_at(point.x) - point.y <= 800
-  require 0 <= ladder.along_pool(point.x) <= 800
-    or 0 <= ladder.wall_face - ladder.along_pool(point.x) <= 350
-  claim at(point, flow).length() <= body.resting_speed
+  require 0 <= along_pool(point.x) <= 800 or 0 <= wall_face - along_pool(point.x) <= 350
+  claim at(ladder, point, flow).length() <= body.resting_speed
 }
 
-pub proof fn each_opening_is_filled_by_its_jet(point: Vector, flow: Flow) {
-  require ladder.level_at(point.x) < ladder.pool_count
-  require ladder.along_pool(point.x) >= ladder.wall_face
-  require 0 <= point.y - ladder.floor_at(point.x) <= ladder.opening_height
-  claim at(point, flow) == Vector { x: -ladder.pools[ladder.level_at(point.x)].jet * flow / 100 }
+pub proof fn each_opening_is_filled_by_its_jet(ladder: Ladder, point: Vector, flow: Flow) {
+  require level_at(point.x) < pool_count
+  require along_pool(point.x) >= wall_face
+  require 0 <= point.y - ladder.floor_at(point.x) <= opening_height
+  claim at(ladder, point, flow) == Vector { x: -ladder.pools[level_at(point.x)].jet * flow / 100 }
 }
 
 // `full` where `offset` is 0, falling smoothly to nothing at `reach` on either side.
@@ -64,7 +65,7 @@ fn weighted(speed: Int, first: Int, second: Int) -> Int { speed * first * second
 
 // It fills the opening, and then spreads and slows along the floor.
 fn jet(pool: Pool, place: Place) -> Vector {
-  if place.from_wall <= ladder.clearance.x and place.height <= ladder.opening_height {
+  if place.from_wall <= clearance.x and place.height <= opening_height {
     return Vector { x: -pool.jet }
   }
 

@@ -1,13 +1,15 @@
+import ./ladders { original }
+
 // The current this far back from a pool's wall, and this far below its surface.
 fn current_in(level: ladder.Level, from_wall: Int, depth: Int, flow: Flow) -> Vector {
   x = level * ladder.pool_length + ladder.wall_face - from_wall
-  at(Vector { x, y: ladder.surface(level) - depth }, flow)
+  at(original, Vector { x, y: original.surface(level) - depth }, flow)
 }
 
 test "a jet fills each opening, and slows across the pool" {
   level = each(0..ladder.pool_count)
   for depth in 1200..=1800 by 100 {
-    expect current_in(level, -200, depth, 100) == Vector { x: -ladder.pools[level].jet }
+    expect current_in(level, -200, depth, 100) == Vector { x: -original.pools[level].jet }
   }
 
   expect current_in(level, 500, 1500, 100).x < current_in(level, 1800, 1500, 100).x < 0
@@ -23,7 +25,7 @@ test "both top corners of each pool stay slack in a full surge" {
 
 test "the water wells up beneath each wall, and harder in a surge" {
   level = each(0..ladder.pool_count)
-  pool = ladder.pools[level]
+  pool = original.pools[level]
   expect current_in(level, pool.upwelling_at, 0, 100).y == pool.upwelling
   expect current_in(level, pool.upwelling_at, 0, 180).y == pool.upwelling * 18 / 10
   expect current_in(level, 2500, 0, 180).y == 0
@@ -32,7 +34,7 @@ test "the water wells up beneath each wall, and harder in a surge" {
 test "an eddy runs upstream between the surface and the jet" {
   level = each(0..ladder.pool_count)
   expect current_in(level, 2600, 0, 100).x < 0
-    and current_in(level, 2600, 800, 100).x == ladder.pools[level].eddy
+    and current_in(level, 2600, 800, 100).x == original.pools[level].eddy
 }
 
 test "the air and the open lake are still" {

@@ -1,7 +1,7 @@
 // How the salmon moves. A terminal doesn't say when a key is released, so each press is one stroke,
 // and between strokes the fish swims against the current to hold its place.
 import ./body { resting_speed, sustained_speed }
-import ./ladder
+import ./ladder { Ladder }
 import ./vector { Vector }
 
 // The speed over the ground that a stroke aims for.
@@ -45,6 +45,7 @@ fn Stroke.aged(self) -> Stroke {
 // the air, `flight` is its velocity over the ground, and `swim` stays as it was at takeoff.
 // `slowing_from` is the burst that it's slowing down from, if any.
 pub type Fish {
+  pub readonly ladder: Ladder,
   pub readonly position: Vector,
   pub readonly swim: Vector = Vector {},
   pub readonly speed: Size = 0,
@@ -55,14 +56,16 @@ pub type Fish {
   across: Stroke = Stroke {},
   upward: Stroke = Stroke {},
 }
-  claim ladder.fits_fish(@position)
+  claim @ladder.fits_fish(@position)
 
   // It's in flight exactly when it's out of the water.
-  claim (@flight is none) == (@position.y < ladder.surface_at(@position.x))
+  claim (@flight is none) == (@position.y < @ladder.surface_at(@position.x))
 
   // It may be in a burst, in the air or slowing, but never two of those at once.
   claim @flight is none or @burst is none
   claim @slowing_from is none or (@burst is none and @flight is none)
+
+  claim every method { identical(@ladder, old @ladder) }
 
   // A key only changes what it means to do.
   claim every pub method except [tick] { has_same_motion(old self, self) }
@@ -74,10 +77,10 @@ pub spec fn has_same_motion(before: Fish, after: Fish) -> Bool {
     and after.flight == before.flight
 }
 
-pub fn Fish.new(position: Vector) -> Fish {
+pub fn Fish.new(take ladder: Ladder, position: Vector) -> Fish {
   require ladder.fits_fish(position), position.y < ladder.surface_at(position.x)
 
-  Fish { position }
+  Fish { ladder, position }
 }
 
 // A stroke across and a stroke up or down can overlap, which makes a diagonal. Turning back
@@ -115,7 +118,7 @@ pub fn Fish.is_steering(self) -> Bool { @across.ticks_left > 0 or @upward.ticks_
 pub fn Fish.tick(edit self, current: Vector, has_strength: Bool) {
   // In open water, it moves by its own velocity plus the current.
   claim if old @flight is none
-      and is_open_water(old @position, (old @position).plus(@swim.plus(current))) {
+      and is_open_water(@ladder, old @position, (old @position).plus(@swim.plus(current))) {
     @position == (old @position).plus(@swim.plus(current))
   }
 
@@ -149,13 +152,13 @@ pub fn Fish.tick(edit self, current: Vector, has_strength: Bool) {
 
 // In the air, only gravity and concrete act on it.
 pub spec fn flies_freely(before: Fish, after: Fish) -> Bool {
-  if before.flight is some(velocity) and ladder.fits_fish(before.position.plus(velocity)) {
+  if before.flight is some(velocity) and before.ladder.fits_fish(before.position.plus(velocity)) {
     after.position == before.position.plus(velocity)
       and if after.flight is some(next) { next.x == velocity.x and next.y == velocity.y - gravity }
   }
 }
 
-pub spec fn is_open_water(from: Vector, to: Vector) -> Bool {
+pub spec fn is_open_water(ladder: Ladder, from: Vector, to: Vector) -> Bool {
   ladder.fits_fish(to) and to.y <= ladder.surface_at(from.x) - least_depth
 }
 
@@ -169,11 +172,11 @@ fn Fish.swim_on(edit self, current: Vector, has_strength: Bool) {
 
   // A flight begins exactly at the surface, so that its height depends on its velocity alone.
   velocity = @swim.plus(current)
-  ceiling = ladder.surface_at(@position.x) - if @burst == :leap { 0 } else { least_depth }
+  ceiling = @ladder.surface_at(@position.x) - if @burst == :leap { 0 } else { least_depth }
   from = @position
-  @position = ladder.slide(from, Vector { ..velocity, y: min(velocity.y, ceiling - from.y) })
+  @position = @ladder.slide(from, Vector { ..velocity, y: min(velocity.y, ceiling - from.y) })
   @speed = max(@swim.length(), @position.minus(from).minus(current).length())
-  if @position.y >= ladder.surface_at(@position.x) {
+  if @position.y >= @ladder.surface_at(@position.x) {
     (@flight, @burst, @slowing_from) = (velocity, none, none)
   }
 }
@@ -198,7 +201,7 @@ fn Fish.fly(edit self, velocity: Vector) {
   proved require @flight is not none
 
   aim = @position.plus(velocity)
-  @position = ladder.slide(@position, velocity)
+  @position = @ladder.slide(@position, velocity)
   across = if @position.x == aim.x { velocity.x } else { -velocity.x / 4 }
   next = if @position.y == aim.y {
     Vector { x: across, y: velocity.y - gravity }
@@ -206,7 +209,7 @@ fn Fish.fly(edit self, velocity: Vector) {
     Vector { x: if across > 0 { max(across, least_skid) } else { min(across, -least_skid) } }
   }
 
-  if @position.y < ladder.surface_at(@position.x) {
+  if @position.y < @ladder.surface_at(@position.x) {
     (@flight, @swim) = (none, next.scaled(1, 2))  // The splash takes half of its speed.
     @slowing_from = :leap
   } else {

@@ -1,3 +1,5 @@
+import ./ladders { original }
+
 const still = Vector {}
 const mid_pool = Vector { x: 3000, y: -800 }
 
@@ -12,14 +14,14 @@ test "a stroke moves the fish a short way, and then it stops" {
     (Direction.up, Vector { y: 200 }),
     (Direction.down, Vector { y: -200 }),
   )
-  var fish = Fish.new(mid_pool)
+  var fish = Fish.new(original, mid_pool)
   fish.steer(direction)
   fish.swim_for(20, still)
   expect fish.position == mid_pool.plus(moved) and fish.swim == still and not fish.is_steering()
 }
 
 test "holding still in a jet means swimming as fast as the jet" {
-  var fish = Fish.new(mid_pool)
+  var fish = Fish.new(original, mid_pool)
   fish.swim_for(5, Vector { x: -70 })
   settled = fish.position
   fish.swim_for(50, Vector { x: -70 })
@@ -27,7 +29,7 @@ test "holding still in a jet means swimming as fast as the jet" {
 }
 
 test "a tired fish is swept back by a jet that a fresh one holds" {
-  var fish = Fish.new(mid_pool)
+  var fish = Fish.new(original, mid_pool)
   fish.swim_for(50, Vector { x: -70 }, has_strength: false)
   expect fish.swim == Vector { x: 60 } and fish.position.x < mid_pool.x - 500
 }
@@ -35,7 +37,7 @@ test "a tired fish is swept back by a jet that a fresh one holds" {
 test "a fish can hold against 1.6 m/s with strength, and 1.2 m/s without, and no more" {
   (has_strength, limit) = each((true, 80), (false, 60))
   excess = each(0, 1)
-  var fish = Fish.new(mid_pool)
+  var fish = Fish.new(original, mid_pool)
   fish.swim_for(5, Vector { x: -limit - excess }, has_strength)
   from = fish.position.x
   fish.swim_for(10, Vector { x: -limit - excess }, has_strength)
@@ -43,14 +45,14 @@ test "a fish can hold against 1.6 m/s with strength, and 1.2 m/s without, and no
 }
 
 test "riding an eddy takes less effort" {
-  var fish = Fish.new(mid_pool)
+  var fish = Fish.new(original, mid_pool)
   fish.steer(:upstream)
   fish.swim_for(5, Vector { x: 30 })
   expect fish.swim == Vector { x: 10 }
 }
 
 test "steering up stops at the surface" {
-  var fish = Fish.new(mid_pool)
+  var fish = Fish.new(original, mid_pool)
   for _ in 0..50 {
     fish.steer(:up)
     fish.tick(still, true)
@@ -60,7 +62,7 @@ test "steering up stops at the surface" {
 }
 
 test "a sprint makes way against a jet that steering can't" {
-  var fish = Fish.new(mid_pool)
+  var fish = Fish.new(original, mid_pool)
   fish.swim_for(5, Vector { x: -100 })
   from = fish.position.x
   fish.start(:sprint)
@@ -71,14 +73,14 @@ test "a sprint makes way against a jet that steering can't" {
 }
 
 test "a fish with no strength doesn't sprint or leap" {
-  var fish = Fish.new(mid_pool)
+  var fish = Fish.new(original, mid_pool)
   fish.start(each(Burst.all))
   fish.swim_for(10, still, has_strength: false)
   expect fish.position == mid_pool
 }
 
 test "a fish whose strength runs out slows to a pace that it can keep, whatever is pressed" {
-  var fish = Fish.new(Vector { x: 1500, y: -2000 })
+  var fish = Fish.new(original, Vector { x: 1500, y: -2000 })
   (burst, direction) = (each(Burst.all), each(Direction.all))
   jet = Vector { x: each(0, -100) }
   fish.start(burst)
@@ -93,7 +95,7 @@ test "a fish whose strength runs out slows to a pace that it can keep, whatever 
 }
 
 test "up and down aim a sprint a little" {
-  var fish = Fish.new(mid_pool)
+  var fish = Fish.new(original, mid_pool)
   (direction, y) = each((Direction.up, 20), (Direction.down, -20))
   fish.start(:sprint)
   fish.swim_for(8, still)
@@ -103,7 +105,7 @@ test "up and down aim a sprint a little" {
 }
 
 test "turning back breaks off a sprint or a leap" {
-  var fish = Fish.new(mid_pool)
+  var fish = Fish.new(original, mid_pool)
   fish.start(each(Burst.all))
   fish.steer(:downstream)
   expect fish.burst is none
@@ -111,7 +113,7 @@ test "turning back breaks off a sprint or a leap" {
 
 // Leaps from the first pool, and returns the greatest height and the level that the fish lands in.
 fn leap_from(start: Vector, current: Vector) -> (Int, Int) {
-  var fish = Fish.new(start), highest = start.y
+  var fish = Fish.new(original, start), highest = start.y
   fish.start(:leap)
   while fish.burst is not none or fish.flight is not none {
     fish.tick(current, true)
@@ -133,7 +135,12 @@ test "a leap needs a run-up" {
 }
 
 test "a fish that flies into a wall bounces back, and the splash slows it" {
-  var fish = Fish { position: Vector { x: 4950, y: 50 }, flight: Vector { x: 100, y: -24 } }
+  var fish = Fish {
+    ladder: original,
+    position: Vector { x: 4950, y: 50 },
+    flight: Vector { x: 100, y: -24 },
+  }
+
   fish.tick(still, true)
   expect fish.position == Vector { x: 4950, y: 26 } and fish.flight == Vector { x: -25, y: -40 }
   fish.tick(still, true)
@@ -142,13 +149,13 @@ test "a fish that flies into a wall bounces back, and the splash slows it" {
 
 test "a fish skids off a wall within a second and a half, however slowly it landed" {
   (x, speed, level) = each((5000, 1, 1), (5799, -1, 0))
-  var fish = Fish { position: Vector { x, y: 600 }, flight: Vector { x: speed } }
+  var fish = Fish { ladder: original, position: Vector { x, y: 600 }, flight: Vector { x: speed } }
   fish.swim_for(30, still)
   expect fish.flight is none and ladder.level_at(fish.position.x) == level
 }
 
 test "keys do nothing in the air" {
-  var fish = Fish.new(mid_pool)
+  var fish = Fish.new(original, mid_pool)
   fish.start(:leap)
   while fish.flight is none { fish.tick(still, true) }
   var meddled = copy fish

@@ -42,7 +42,7 @@ pub fn place_row(climb: Climb) -> List<Run> {
     row.push(run(scene.eighths[level + 1], Style { color }))
   }
 
-  pool = ladder.pools.get(climb.level()) else return row + [run("  The lake", strong)]
+  pool = climb.ladder().pools.get(climb.level()) else return row + [run("  The lake", strong)]
   jet = speed_text(pool.jet * climb.station.flow / 100)
   row + [
     run("  {pool.title}", strong),

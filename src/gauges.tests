@@ -1,5 +1,6 @@
 import random
 import ./fish { Burst }
+import ./ladders { original }
 import ./pilot
 
 fn text_of(row: [Run]) -> Text { row.map(piece => piece.text).join("") }
@@ -8,7 +9,7 @@ expect speed_text(160) == "3.2" and time_text(1300) == "1:05"
 expect text_of(bar(0, 1000, 4, amber)) == "░░░░" and text_of(bar(1, 1000, 4, amber)) == "█░░░"
 
 test "a fresh run's gauges" {
-  climb = Climb.new(1)
+  climb = Climb.new(original, 1)
   expect text_of(place_row(climb))
     == " ▁▂▃▄▅▆▇█  Tailrace  pool 1 of 8   wall 60 cm   jet 1.1 m/s   0:00"
   expect text_of(station_row(climb.station, 0)) == " Turbines ( )( )  flow 100%  "
@@ -54,7 +55,7 @@ test "the station's row foretells each of the six kinds of change, and shows the
 
 // Resting burns 10 a tick. A whole sprint from a standstill takes 2,756 fat and 506 strength.
 test "the gauges show what a long wait and a sprint have cost" {
-  var climb = Climb.new(1)
+  var climb = Climb.new(original, 1)
   pilot.wait_until(edit climb, now => now.ticks == 6250)
   expect text_of(body_row(climb))
     == " Fat ███████░░░░░░░ 2,500 eggs  Sprint ██████████████  Resting 0.0 m/s"
@@ -70,7 +71,7 @@ fn plain_bar(amount: Int, full: Int) -> Text {
 }
 
 test "the gauges follow the fish at every tick of a run" (seed: Int) {
-  var climb = Climb.new(seed), rng = random.new(seed)
+  var climb = Climb.new(original, seed), rng = random.new(seed)
   while climb.ending() is none {
     pilot.flail(edit climb, edit rng)
     climb.tick()
@@ -93,7 +94,7 @@ test "the gauges follow the fish at every tick of a run" (seed: Int) {
 }
 
 test "the top row follows the pool, the clock and the surge in the jet" {
-  var climb = Climb.new(1)
+  var climb = Climb.new(original, 1)
   while climb.level() < 2 { pilot.go_over(edit climb) }
   pilot.wait_until(edit climb, now => now.station.flow == 180)
   expect text_of(place_row(climb))
@@ -106,7 +107,7 @@ test "the top row follows the pool, the clock and the surge in the jet" {
 }
 
 test "the gauge doesn't show a sprint or a leap that she has no strength for" {
-  var climb = Climb.new(1)
+  var climb = Climb.new(original, 1)
   while climb.body.strength > 0 or climb.fish.burst is not none {
     climb.obey(:burst(:sprint))
     climb.tick()

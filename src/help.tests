@@ -2,6 +2,7 @@ import ./body { Body, Expense }
 import ./current
 import ./fish { Fish }
 import ./ladder
+import ./ladders { original }
 import ./pilot
 import ./station { Flow }
 import ./vector { Vector }
@@ -14,12 +15,12 @@ data Change { fat: Int, strength: Int }
 
 // What a second does to a tired fish that starts here, and swims upstream or keeps still.
 fn a_second_from(start: Vector, flow: Flow, swims: Bool) -> Change {
-  var fish = Fish.new(start), tired = Body.new()
+  var fish = Fish.new(original, start), tired = Body.new()
   while tired.strength > 100 { tired.exert(160, anywhere) }
   (fat, strength) = (tired.fat, tired.strength)
   for _ in 0..station.ticks_per_second {
     if swims { fish.steer(:upstream) }
-    fish.tick(current.at(fish.position, flow), has_strength: true)
+    fish.tick(current.at(original, fish.position, flow), has_strength: true)
     tired.exert(fish.speed, anywhere)
   }
 

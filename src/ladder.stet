@@ -1,4 +1,4 @@
-// The shape of the ladder, seen from the side, in millimeters. Each pool ends upstream in a wall
+// The shape of a ladder, seen from the side, in millimeters. Each pool ends upstream in a wall
 // with an opening at its foot, and the lake lies beyond the last wall.
 import ./vector { Vector }
 
@@ -16,21 +16,46 @@ const ramp_end = 3400
 // How far the middle of the fish stays from concrete.
 pub const clearance = Vector { x: 200, y: 100 }
 
+// Within these ranges, every leap stays in the picture, and the corners stay slack.
+pub type WallHeight = Int where it == 600 or it == 800 or it == 1000
+pub type Jet = Int where 30 <= it <= 95
+pub type Eddy = Int where 8 <= it <= 40
+pub type Upwelling = Int where 18 <= it <= 36
+pub type Setback = Int where 1000 <= it <= 1200
+
 // `jet`, `eddy` and `upwelling` are top speeds with the turbines off, and `upwelling_at` is
 // measured back from the wall.
-pub table Pool | title: Str | wall_height: Int | jet: Int | eddy: Int | upwelling: Int
-    | upwelling_at: Int {
-  tailrace        | "Tailrace"        | 600  | 55 | 26 | 34 | 1000
-  alder_pool      | "Alder Pool"      | 600  | 85 | 22 | 30 | 1000
-  high_sill       | "High Sill"       | 800  | 55 | 12 | 28 | 1100
-  flume           | "The Flume"       | 600  | 95 | 18 | 20 | 1000
-  dam_corner      | "Dam Corner"      | 1000 | 60 | 24 | 34 | 1200
-  counting_window | "Counting Window" | 600  | 90 | 8  | 18 | 1100
-  cauldron        | "The Cauldron"    | 800  | 75 | 40 | 36 | 1200
-  top_gate        | "Top Gate"        | 1000 | 80 | 14 | 36 | 1100
+pub data Pool {
+  title: Text,
+  wall_height: WallHeight,
+  jet: Jet,
+  eddy: Eddy,
+  upwelling: Upwelling,
+  upwelling_at: Setback,
 }
 
-pub const pools = Pool.all
+pub type Pools = List<Pool> where it.size == pool_count
+type Height = Int where 0 <= it <= pool_count * 1000
+
+// `surfaces` has the height of each pool's water, and then the lake's.
+pub type Ladder {
+  pub readonly number: u32,
+  pub readonly pools: Pools,
+  surfaces: [Height; pool_count + 1],
+}
+  // Each wall is as high as the step up to the next pool.
+  claim @surfaces[0] == 0
+  claim every level in 0..pool_count {
+    @surfaces[level + 1] == @surfaces[level] + @pools[level].wall_height
+  }
+
+pub fn Ladder.new(number: u32, take pools: Pools) -> Ladder {
+  claim result.number == number and result.pools == pools
+
+  var surfaces: [Height; pool_count + 1] = [0; pool_count + 1]
+  for level, pool in pools { surfaces[level + 1] = surfaces[level] + pool.wall_height }
+  Ladder { number, pools, surfaces }
+}
 
 // A pool's position in `pools`, or `pool_count` for the lake.
 pub type Level = Int where 0 <= it <= pool_count
@@ -40,66 +65,63 @@ pub fn level_at(x: Int) -> Level { (x / pool_length).clamp(0, pool_count) }
 // How far x is from the downstream end of its pool.
 pub fn along_pool(x: Int) -> Int { x - level_at(x) * pool_length }
 
-const surfaces: List<Int> =
-  List.filled_by(pool_count + 1, level => pools[..level].sum(pool => pool.wall_height))
+pub fn Ladder.surface(self, level: Level) -> Int { @surfaces[level] }
 
-pub fn surface(level: Level) -> Int { surfaces[level] }
+pub fn Ladder.surface_at(self, x: Int) -> Int { @surface(level_at(x)) }
 
-pub fn surface_at(x: Int) -> Int { surface(level_at(x)) }
-
-pub fn floor_at(x: Int) -> Int {
+pub fn Ladder.floor_at(self, x: Int) -> Int {
   // A pool is shallowest at its wall.
-  claim surface_at(x) - result >= depth_at_wall
-  claim if along_pool(x) >= wall_face { surface_at(x) - result == depth_at_wall }
+  claim @surface_at(x) - result >= depth_at_wall
+  claim if along_pool(x) >= wall_face { @surface_at(x) - result == depth_at_wall }
 
   level = level_at(x)
-  low = if level == 0 { -600 } else { surface(level - 1) }
+  low = if level == 0 { -600 } else { @surface(level - 1) }
   climbed = along_pool(x).clamp(ramp_start, ramp_end) - ramp_start
-  low + (surface(level) - low) * climbed / (ramp_end - ramp_start) - depth_at_wall
+  low + (@surface(level) - low) * climbed / (ramp_end - ramp_start) - depth_at_wall
 }
 
 // Whether a body that reaches `margin` from this point would overlap a wall. A wall is as high as
 // the water behind it. The downstream end of the ladder is closed all the way up.
-pub fn touches_wall(point: Vector, margin: Vector = Vector {}) -> Bool {
+pub fn Ladder.touches_wall(self, point: Vector, margin: Vector = Vector {}) -> Bool {
   if point.x < margin.x { return true }
   level = level_at(point.x - margin.x)
   if level == pool_count or point.x + margin.x < level * pool_length + wall_face { return false }
-  lintel = surface(level) - depth_at_wall + opening_height
-  lintel - margin.y <= point.y < surface(level + 1)
+  lintel = @surface(level) - depth_at_wall + opening_height
+  lintel - margin.y <= point.y < @surface(level + 1)
 }
 
 // Whether a fish here would be inside the wall that ends this pool, or too near it.
-spec fn is_blocked_by_wall(point: Vector, level: Int) -> Bool {
+spec fn Ladder.is_blocked_by_wall(self, point: Vector, level: Int) -> Bool {
   back = (level + 1) * pool_length
-  lintel = surface_at(back - 1) - depth_at_wall + opening_height
+  lintel = @surface_at(back - 1) - depth_at_wall + opening_height
   back - wall_thickness - clearance.x <= point.x < back + clearance.x
-    and lintel - clearance.y <= point.y < surface_at(back)
+    and lintel - clearance.y <= point.y < @surface_at(back)
 }
 
-pub fn fits_fish(point: Vector) -> Bool {
+pub fn Ladder.fits_fish(self, point: Vector) -> Bool {
   // The closed end, the floor and each of the walls keep a fish out, and nothing else does.
   claim result
     == (point.x >= clearance.x
-      and point.y >= floor_at(point.x) + clearance.y
-      and every level in 0..pool_count { not is_blocked_by_wall(point, level) })
+      and point.y >= @floor_at(point.x) + clearance.y
+      and every level in 0..pool_count { not @is_blocked_by_wall(point, level) })
 
-  point.y >= floor_at(point.x) + clearance.y and not touches_wall(point, clearance)
+  point.y >= @floor_at(point.x) + clearance.y and not @touches_wall(point, clearance)
 }
 
 // Where a fish ends up when it tries to move by `step`. It slides along whatever is in its way.
-pub fn slide(from: Vector, step: Vector) -> Vector {
-  claim if fits_fish(from) { fits_fish(result) }
-  claim if fits_fish(from.plus(step)) { result == from.plus(step) }
+pub fn Ladder.slide(self, from: Vector, step: Vector) -> Vector {
+  claim if @fits_fish(from) { @fits_fish(result) }
+  claim if @fits_fish(from.plus(step)) { result == from.plus(step) }
 
-  whole = above_floor(from.plus(step))
-  if not touches_wall(whole, clearance) { return whole }
-  level = above_floor(Vector { x: whole.x, y: from.y })
-  if not touches_wall(level, clearance) { return level }
-  upright = above_floor(Vector { x: from.x, y: whole.y })
-  if not touches_wall(upright, clearance) { return upright }
+  whole = @above_floor(from.plus(step))
+  if not @touches_wall(whole, clearance) { return whole }
+  level = @above_floor(Vector { x: whole.x, y: from.y })
+  if not @touches_wall(level, clearance) { return level }
+  upright = @above_floor(Vector { x: from.x, y: whole.y })
+  if not @touches_wall(upright, clearance) { return upright }
   from
 }
 
-fn above_floor(point: Vector) -> Vector {
-  Vector { x: point.x, y: max(point.y, floor_at(point.x) + clearance.y) }
+fn Ladder.above_floor(self, point: Vector) -> Vector {
+  Vector { x: point.x, y: max(point.y, @floor_at(point.x) + clearance.y) }
 }

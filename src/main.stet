@@ -7,6 +7,7 @@ import screen_io { ScreenIo }
 import terminal
 import extra/term_ui as ui
 import ./app { App }
+import ./ladders
 import ./view
 
 // Swim a salmon up a fish ladder.
@@ -36,7 +37,7 @@ fn run_on_screen(edit app: App) -> ui.Ending {
 
 fn main() -> u8 {
   options = cli.read<Options>("fishladder") catch e { return cli.report(e) }
-  var app = App.new(options.seed else view.fresh_seed())
+  var app = App.new(ladders.original, options.seed else view.fresh_seed())
   ending = run_on_screen(edit app) catch e {
     return io.report(1, "fishladder: can't use the terminal: {e}")
   }

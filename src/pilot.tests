@@ -3,15 +3,16 @@ import random
 import ./body
 import ./climb { Climb, Route }
 import ./fish { Burst, Direction }
-import ./ladder
+import ./ladder { Ladder }
+import ./ladders { original }
 import ./station
 import ./vector { Vector }
 
 // A point this far back from a pool's wall, and this far below its surface.
-pub fn spot(level: ladder.Level, from_wall: Int, depth: Int) -> Vector {
+pub fn spot(level: ladder.Level, from_wall: Int, depth: Int, on: Ladder = original) -> Vector {
   Vector {
     x: level * ladder.pool_length + ladder.wall_face - from_wall,
-    y: ladder.surface(level) - depth,
+    y: on.surface(level) - depth,
   }
 }
 
@@ -63,14 +64,15 @@ fn can_leap(climb: Climb, pool: ladder.Pool) -> Bool {
 // Rests beneath the wall if it has to, and swims toward the upwelling until the guide says to leap.
 pub fn go_over(edit climb: Climb) {
   level = climb.level()
-  pool = ladder.pools[level]
+  pool = climb.ladder().pools[level]
   if not can_leap(climb, pool) {
-    swim_to(edit climb, spot(level, 300, 600))
+    swim_to(edit climb, spot(level, 300, 600, climb.ladder()))
     wait_until(edit climb, now => can_leap(now, pool))
   }
 
-  swim_to(edit climb, spot(level, pool.upwelling_at + 1000, 750))
-  while climb.fish.position.x < spot(level, pool.upwelling_at, 0).x and climb.ending() is none {
+  swim_to(edit climb, spot(level, pool.upwelling_at + 1000, 750, climb.ladder()))
+  while climb.fish.position.x < spot(level, pool.upwelling_at, 0, climb.ladder()).x
+      and climb.ending() is none {
     if climb.forecast_leap().clears_wall { return leap(edit climb) }
     climb.obey(:steer(:upstream))
     climb.tick()
@@ -85,39 +87,41 @@ pub fn leap(edit climb: Climb) {
 // Rests beneath the wall until the water is calm, drops into the jet and sprints.
 pub fn go_under(edit climb: Climb) {
   level = climb.level()
-  swim_to(edit climb, spot(level, 200, 700))
+  swim_to(edit climb, spot(level, 200, 700, climb.ladder()))
   wait_until(edit climb, now => now.body.strength == body.full_strength and will_hold(now, 0))
   for _ in 0..40 {
-    if climb.fish.position.y < spot(level, 0, 1300).y { break }
+    if climb.fish.position.y < spot(level, 0, 1300, climb.ladder()).y { break }
     climb.obey(:steer(:down))
     climb.obey(:steer(:upstream))
     climb.tick()
   }
 
   for _ in 0..60 {
-    if climb.fish.position.x > spot(level, -200, 0).x { break }
+    if climb.fish.position.x > spot(level, -200, 0, climb.ladder()).x { break }
     climb.obey(:burst(:sprint))
     climb.tick()
   }
 
   wait_until(edit climb, now => now.fish.burst is none)
-  if climb.level() > level { swim_to(edit climb, spot(climb.level(), 4000, 750)) }
+  if climb.level() > level {
+    swim_to(edit climb, spot(climb.level(), 4000, 750, climb.ladder()))
+  }
 }
 
 // Plays a whole run, passing every wall the same way.
-pub fn play(seed: Int, route: Route) -> Climb {
-  play_by(seed, List.filled(ladder.pool_count, route))
+pub fn play(seed: Int, route: Route, on: Ladder = original) -> Climb {
+  play_by(seed, List.filled(ladder.pool_count, route), on)
 }
 
 // Plays a whole run, with a route for each wall.
-pub fn play_by(seed: Int, routes: [Route]) -> Climb {
-  var climb = Climb.new(seed)
+pub fn play_by(seed: Int, routes: [Route], on: Ladder = original) -> Climb {
+  var climb = Climb.new(on, seed)
   while climb.ending() is none {
     if climb.level() == ladder.pool_count {
       climb.obey(:steer(:upstream))
       climb.tick()
     } else {
-      swim_to(edit climb, spot(climb.level(), 1900, 750))
+      swim_to(edit climb, spot(climb.level(), 1900, 750, climb.ladder()))
       if routes[climb.level()] is :over { go_over(edit climb) } else { go_under(edit climb) }
     }
   }

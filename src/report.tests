@@ -1,5 +1,6 @@
 import random
 import ./climb { Route }
+import ./ladders { original }
 import ./pilot
 
 fn text_of(climb: Climb) -> Text {
@@ -39,7 +40,7 @@ test "the pools and the activities each account for all of the fat" {
 }
 
 test "a fish that starved where it started has one hot square, and no eggs" {
-  var climb = Climb.new(1)
+  var climb = Climb.new(original, 1)
   pilot.wait_until(edit climb, _ => false)
   text = text_of(climb)
   expect text.contains("ran out after 10:25, and she lays no eggs")
@@ -117,7 +118,7 @@ fn expect_true_account(climb: Climb) {
 }
 
 test "each square, share and bar shows what a flailing fish burned there" (seed: Int) {
-  var climb = Climb.new(seed), rng = random.new(seed)
+  var climb = Climb.new(original, seed), rng = random.new(seed)
   while climb.ending() is none {
     pilot.flail(edit climb, edit rng)
     climb.tick()

@@ -4,7 +4,7 @@ import extra/tui { Color, Frame, Style }
 import ./body
 import ./climb { Climb, Forecast }
 import ./current
-import ./ladder
+import ./ladder { Ladder }
 import ./station { Flow }
 import ./vector { Vector }
 
@@ -22,12 +22,12 @@ const bedrock: Color = :numbered(239)
 pub const salmon: Color = :numbered(209)
 
 // The point to put in the middle of the picture, to show a pool and the leap out of it.
-pub fn center_of(level: ladder.Level) -> Vector {
-  Vector { x: level * ladder.pool_length + ladder.wall_face / 2, y: ladder.surface(level) - 800 }
+pub fn center_of(on: Ladder, level: ladder.Level) -> Vector {
+  Vector { x: level * ladder.pool_length + ladder.wall_face / 2, y: on.surface(level) - 800 }
 }
 
 // `corner` is the cell of the world, counted up from its origin, that's at the frame's top left.
-data Viewport { cell: Vector, corner: Vector, flow: Flow, ticks: Size }
+data Viewport { ladder: read Ladder, cell: Vector, corner: Vector, flow: Flow, ticks: Size }
 
 fn Viewport.point_at(self, column: Int, row: Int) -> Vector {
   Vector {
@@ -42,6 +42,8 @@ fn Viewport.cell_of(self, point: Vector) -> (Int, Int) {
 
 // Spare rows mostly go to the air, and spare columns never go past the ladder's closed end.
 fn viewport_for(frame: Frame, climb: Climb, camera: Vector) -> Viewport {
+  from climb
+
   has_room =
     frame.columns * zoomed_cell.x >= least_view.x and frame.rows * zoomed_cell.y >= least_view.y
   cell = if has_room { zoomed_cell } else { normal_cell }
@@ -51,7 +53,7 @@ fn viewport_for(frame: Frame, climb: Climb, camera: Vector) -> Viewport {
     y: (camera.y + least_view.y / 2).floor_div(cell.y) - 1 + spare_rows * 2 / 3,
   }
 
-  Viewport { cell, corner, flow: climb.station.flow, ticks: climb.ticks }
+  Viewport { ladder: climb.ladder(), cell, corner, flow: climb.station.flow, ticks: climb.ticks }
 }
 
 pub fn draw(edit frame: Frame, climb: Climb, camera: Vector, shows_guide: Bool) {
@@ -79,31 +81,31 @@ pub const eighths: [Str; 9] = [" ", "▁", "▂", "▃", "▄", "▅", "▆", "�
 // What's in the cell whose middle is `point`, leaving out what moves through it.
 fn Viewport.scenery(self, point: Vector) -> (Str, Style) {
   bottom = point.y - @cell.y / 2
-  rock = ((ladder.floor_at(point.x) - bottom) * 8 / @cell.y).clamp(0, 8)
+  rock = ((@ladder.floor_at(point.x) - bottom) * 8 / @cell.y).clamp(0, 8)
   if rock == 8 or point.x < 0 { return ("█", Style { color: bedrock }) }
-  if ladder.touches_wall(point) { return ("█", Style { color: concrete }) }
+  if @ladder.touches_wall(point) { return ("█", Style { color: concrete }) }
 
-  surface = ladder.surface_at(point.x)
+  surface = @ladder.surface_at(point.x)
   if point.y < surface {
     return (eighths[rock], Style { color: bedrock, background: @water_color(point) })
   }
 
-  background = backdrop(point)
+  background = @backdrop(point)
   if bottom != surface { return (" ", Style { background }) }
   below = Vector { x: point.x, y: surface - @cell.y / 2 }
   (eighths[@wave_height(below)], Style { color: @water_color(below), background })
 }
 
 // The dam stands behind the ladder, with a buttress every so often.
-fn backdrop(point: Vector) -> Color {
+fn Viewport.backdrop(self, point: Vector) -> Color {
   is_dam = point.x < ladder.pool_count * ladder.pool_length
-    and point.y < ladder.surface(ladder.pool_count) + 400
+    and point.y < @ladder.surface(ladder.pool_count) + 400
   if not is_dam { sky } else if point.x.floor_mod(1400) < 300 { :numbered(236) } else { dam }
 }
 
 // Slack water is darkest, and an upwelling is green.
 fn Viewport.water_color(self, point: Vector) -> Color {
-  velocity = current.at(point, @flow)
+  velocity = current.at(@ladder, point, @flow)
   speed = velocity.length()
   if speed <= body.resting_speed { return :numbered(17) }
   if velocity.y > velocity.x.abs() {
@@ -128,7 +130,7 @@ fn Viewport.water_color(self, point: Vector) -> Color {
 // In eighths of a cell. Ripples run downstream, and the water heaps up over an upwelling.
 fn Viewport.wave_height(self, below: Vector) -> Int {
   ripple = if (below.x / @cell.x + @ticks / 4).floor_mod(7) < 3 { 2 } else { 1 }
-  min(ripple + current.at(below, @flow).y / 12, 7)
+  min(ripple + current.at(@ladder, below, @flow).y / 12, 7)
 }
 
 // Draws a glyph over the scenery, unless there's concrete in the way.
@@ -149,12 +151,21 @@ fn draw_specks(edit frame: Frame, viewport: Viewport, level: ladder.Level) {
     clock = viewport.ticks + speck
     var rng = random.stream(clock / speck_lifetime, level * specks_per_pool + speck)
     x = level * ladder.pool_length + rng.below(ladder.pool_length)
-    var point = Vector { x, y: rng.between(ladder.floor_at(x), ladder.surface(level)) }
-    for _ in 0..clock % speck_lifetime { point = point.plus(current.at(point, viewport.flow)) }
-    is_clear = ladder.floor_at(point.x) + viewport.cell.y <= point.y < ladder.surface_at(point.x)
+    var point = Vector {
+      x,
+      y: rng.between(viewport.ladder.floor_at(x), viewport.ladder.surface(level)),
+    }
+
+    for _ in 0..clock % speck_lifetime {
+      point = point.plus(current.at(viewport.ladder, point, viewport.flow))
+    }
+
+    is_clear = viewport.ladder.floor_at(point.x) + viewport.cell.y
+      <= point.y
+      < viewport.ladder.surface_at(point.x)
     if not is_clear { continue }
 
-    (glyph, color) = speck_look(current.at(point, viewport.flow))
+    (glyph, color) = speck_look(current.at(viewport.ladder, point, viewport.flow))
     (column, row) = viewport.cell_of(point)
     viewport.mark(edit frame, column, row, glyph, Style { color })
   }
@@ -174,14 +185,18 @@ fn speck_look(velocity: Vector) -> (Str, Color) {
 
 // The water that pours over a wall shoots clear of the corner beneath it.
 fn draw_overflow(edit frame: Frame, viewport: Viewport, level: ladder.Level) {
-  lip = Vector { x: level * ladder.pool_length + ladder.wall_face, y: ladder.surface(level + 1) }
+  lip = Vector {
+    x: level * ladder.pool_length + ladder.wall_face,
+    y: viewport.ladder.surface(level + 1),
+  }
+
   sheet = eighths[viewport.flow / 40 - 1]
   for along in 0..ladder.wall_thickness by viewport.cell.x {
     (column, row) = viewport.cell_of(lip.plus(Vector { x: along }))
     viewport.mark(edit frame, column, row, sheet, Style { color: :numbered(26) })
   }
 
-  height = ladder.pools[level].wall_height
+  height = viewport.ladder.pools[level].wall_height
   reach = 600 / viewport.cell.x
   for out in 1..=reach {
     drop = max(height * out * out / (reach * reach), 1)
@@ -210,7 +225,7 @@ fn draw_guide(edit frame: Frame, viewport: Viewport, forecast: Forecast) {
 
   for point in forecast.path {
     (column, row) = viewport.cell_of(point)
-    if point.y > ladder.surface_at(point.x) {
+    if point.y > viewport.ladder.surface_at(point.x) {
       viewport.mark(edit frame, column, row, glyph, Style { color })
     }
   }

@@ -1,22 +1,23 @@
 import ./fish { Burst }
+import ./ladders { original }
 import ./pilot
 
 fn picture(climb: Climb) -> List<Text> {
   var frame = Frame.new((80, 20))
-  draw(edit frame, climb, center_of(climb.level()), shows_guide: true)
+  draw(edit frame, climb, center_of(climb.ladder(), climb.level()), shows_guide: true)
   frame.text().lines().map(line => "{line.pad_end(80)}")
 }
 
 fn char_at(lines: [Text], column: Int, row: Int) -> Char { lines[row].char_list()[column] }
 
 test "the first wall rises three rows above the water, and has three open rows at its foot" {
-  lines = picture(Climb.new(1))
+  lines = picture(Climb.new(original, 1))
   expect List.filled_by(20, row => row).filter(row => char_at(lines, 57, row) == '█')
     == [3, 4, 5, 6, 7, 8, 9, 10, 11, 15, 16, 17, 18, 19]
 }
 
 test "the fish faces the way that it swims" {
-  var climb = Climb.new(1)
+  var climb = Climb.new(original, 1)
   expect picture(climb)[9].contains("><(°>")
   climb.obey(:steer(:downstream))
   climb.tick()
@@ -24,7 +25,7 @@ test "the fish faces the way that it swims" {
 }
 
 test "the fish's eye is in the picture all through a leap" {
-  var climb = Climb.new(1)
+  var climb = Climb.new(original, 1)
   pilot.swim_to(edit climb, pilot.spot(0, 1600, 750))
   climb.obey(:burst(:leap))
   for _ in 0..40 {
@@ -36,7 +37,7 @@ test "the fish's eye is in the picture all through a leap" {
 }
 
 test "the specks move, and show more fast water in a surge" {
-  var climb = Climb.new(1)
+  var climb = Climb.new(original, 1)
   calm = picture(climb).join("\n")
   climb.tick()
   expect picture(climb).join("\n") != calm
@@ -48,7 +49,7 @@ test "the specks move, and show more fast water in a surge" {
 test "a frame with room for it gets a picture twice the size" {
   (size, fish) = each(((128, 40), "><(((((°>"), ((127, 40), "><(°>"), ((128, 39), "><(°>"))
   var frame = Frame.new(size)
-  draw(edit frame, Climb.new(1), center_of(0), shows_guide: true)
+  draw(edit frame, Climb.new(original, 1), center_of(original, 0), shows_guide: true)
   expect frame.text().contains(fish)
 }
 
@@ -59,15 +60,15 @@ fn backgrounds(row: [tui.Run]) -> List<Color> {
 
 test "the darkest water is just the water that's slack enough to rest in" {
   (level, flow) = (each(0..ladder.pool_count), each(100, 120, 180))
-  var climb = Climb.new(1), frame = Frame.new((80, 20))
+  var climb = Climb.new(original, 1), frame = Frame.new((80, 20))
   pilot.wait_until(edit climb, now => now.station.flow == flow)
-  draw(edit frame, climb, center_of(level), shows_guide: false)
+  draw(edit frame, climb, center_of(original, level), shows_guide: false)
 
   // Each cell is 100 by 200. The first pool is off center, since nothing lies behind it.
   left = if level == 0 { 4 } else { 14 }
   for row, runs in frame.runs()[6..15] {
     for column, color in backgrounds(runs)[left..left + 52] {
-      water = current.at(pilot.spot(level, 5150 - 100 * column, 100 + 200 * row), flow)
+      water = current.at(original, pilot.spot(level, 5150 - 100 * column, 100 + 200 * row), flow)
       expect (color == :numbered(17)) == (water.length() <= 15)
     }
   }
@@ -75,7 +76,7 @@ test "the darkest water is just the water that's slack enough to rest in" {
 
 test "an upwelling is green" {
   var frame = Frame.new((80, 20))
-  draw(edit frame, Climb.new(1), center_of(0), shows_guide: false)
+  draw(edit frame, Climb.new(original, 1), center_of(original, 0), shows_guide: false)
   expect backgrounds(frame.runs()[6])[46] == :numbered(30)
 }
 
@@ -86,7 +87,7 @@ test "a speck shows which way the water runs, and whether a tired fish could hol
 }
 
 test "the fish is drawn where it is" {
-  var climb = Climb.new(1)
+  var climb = Climb.new(original, 1)
   pilot.swim_to(edit climb, pilot.spot(0, each(800, 2500, 4000), each(200, 1400)))
   position = climb.fish.position
   (column, row) = (4 + position.x / 100, 5 - position.y.floor_div(200))
@@ -94,7 +95,7 @@ test "the fish is drawn where it is" {
 }
 
 test "the guide shows dots for a leap that will clear the wall, and crosses for one that won't" {
-  var climb = Climb.new(1), outcomes = Set<Bool>()
+  var climb = Climb.new(original, 1), outcomes = Set<Bool>()
   pilot.swim_to(edit climb, pilot.spot(0, 2400, 750))
   while climb.fish.position.x < 4500 {
     shown = picture(climb).join("\n")
@@ -111,7 +112,7 @@ test "the guide shows dots for a leap that will clear the wall, and crosses for 
 }
 
 test "the guide is hidden during a sprint or a leap, and is back while she slows from it" {
-  var climb = Climb.new(1)
+  var climb = Climb.new(original, 1)
   climb.obey(:burst(each(Burst.all)))
   while climb.fish.slowing_from is none {
     expect not is_lining_up(climb)
@@ -123,7 +124,7 @@ test "the guide is hidden during a sprint or a leap, and is back while she slows
 
 // She swims the length of the first pool, whose wall is 5,200 from its end.
 test "the guide shows from the middle of a pool to 60 cm short of the wall" {
-  var climb = Climb.new(1)
+  var climb = Climb.new(original, 1)
   while climb.fish.position.x < 4900 {
     expect is_lining_up(climb) == (2600 < climb.fish.position.x < 4600)
     climb.obey(:steer(:upstream))

@@ -88,7 +88,8 @@ fn key_in(event: Event) -> Key? {
 fn handle_key(edit app: App, key: Key) {
   // No key moves a run on, and none that's pressed during play throws it away.
   claim climb.is_same_moment(old app.climb, app.climb)
-    or (old app.screen is :paused | :report and identical(app.climb, climb.Climb.new(app.seed)))
+    or (old app.screen is :paused | :report
+      and identical(app.climb, climb.Climb.new(app.climb.ladder(), app.seed)))
 
   match (app.screen, key) {
     (:playing, :char('p') | :char('q') | :escape) => app.pause()
@@ -96,8 +97,8 @@ fn handle_key(edit app: App, key: Key) {
     (:playing, _) => if command_for(key) is some(command) { app.obey(command) }
     (_, :char('q')) => ui.quit()
     (:title | :paused, :enter | :char(' ') | :char('p')) => app.resume()
-    (:paused | :report, :char('r')) => app.restart(app.seed)
-    (:report, :enter) => app.restart(fresh_seed())
+    (:paused | :report, :char('r')) => app.restart(app.climb.ladder(), app.seed)
+    (:report, :enter) => app.restart(app.climb.ladder(), fresh_seed())
     else => {}
   }
 }

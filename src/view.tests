@@ -2,12 +2,13 @@
 import random
 import ./app { Screen }
 import ./ladder
+import ./ladders { original }
 
 type Player { app: App, session: ui.Session }
 
 // A player who has just started a run.
 fn Player.new() -> Player {
-  var player = Player { app: App.new(1), session: ui.Session.new((80, 24)) }
+  var player = Player { app: App.new(original, 1), session: ui.Session.new((80, 24)) }
   _ = player.screen()
   player.press("\r")
   player
@@ -106,7 +107,7 @@ test "the game waits while the screen is too small" {
 }
 
 test "nothing happens until the player starts" {
-  var player = Player { app: App.new(1), session: ui.Session.new((80, 24)) }
+  var player = Player { app: App.new(original, 1), session: ui.Session.new((80, 24)) }
   player.wait(10)
   expect player.screen().contains("UP THE FISH LADDER") and player.app.climb.ticks == 0
 }
@@ -163,7 +164,7 @@ test "the report stays up while the player is still pressing the game's keys" {
 }
 
 fn Player.at(screen: Screen) -> Player {
-  var player = Player { app: App.new(1), session: ui.Session.new((80, 24)) }
+  var player = Player { app: App.new(original, 1), session: ui.Session.new((80, 24)) }
   _ = player.screen()
   if screen is not :title { player.press("\r") }
   player.wait(2)
@@ -219,9 +220,11 @@ test "a player who follows the guide clears the first wall, and G hides it" {
 // waits in the corner by the wall until she's rested and the surge is on, and goes back to try
 // again.
 fn key_to_press(run: climb.Climb, screen: Str, edit is_backing_off: Bool) -> Str {
+  from constants
+
   if screen.contains("●") { return " " }
   position = run.fish.position
-  (along, depth) = (ladder.along_pool(position.x), ladder.surface_at(position.x) - position.y)
+  (along, depth) = (ladder.along_pool(position.x), original.surface_at(position.x) - position.y)
   if along < 3200 { is_backing_off = false }
   if along > 4800 and run.body.strength > 600 and run.station.flow == 180 { is_backing_off = true }
   if run.fish.is_leaping() { return "" }
@@ -331,7 +334,7 @@ test "Q quits at once from a screen that's too small, whatever it hides" {
 }
 
 test "a key that's typed before the first frame still counts" {
-  var player = Player { app: App.new(1), session: ui.Session.new((80, 24)) }
+  var player = Player { app: App.new(original, 1), session: ui.Session.new((80, 24)) }
   player.press("\r")
   expect player.app.screen is :playing
 }
