@@ -168,7 +168,8 @@ test "a fish that never sets off starves, and lays nothing" {
 
 // The prover covers single ticks, so this looks at what takes many.
 test "no flailing strands the fish in the air, or loses track of its route" (seed: Int) {
-  var climb = Climb.new(original, seed), rng = random.new(seed), airborne = 0
+  on = each(original, ladders.numbered(u32.wrap(seed)))
+  var climb = Climb.new(on, seed), rng = random.new(seed), airborne = 0
   while climb.ending() is none {
     pilot.flail(edit climb, edit rng)
     if rng.chance(0.002) { climb.wait(5) }
@@ -176,17 +177,18 @@ test "no flailing strands the fish in the air, or loses track of its route" (see
     airborne = if climb.fish.flight is none { 0 } else { airborne + 1 }
     expect airborne < 3 * station.ticks_per_second and climb.routes.size == climb.level()
     expect climb.fish.flight is not none
-      or climb.fish.position.y < original.surface_at(climb.fish.position.x)
+      or climb.fish.position.y < on.surface_at(climb.fish.position.x)
   }
 }
 
 // The prover only shows that no tick ends inside a wall, which a long enough step would satisfy.
 test "she never moves far enough in a tick to pass through a wall" (seed: Int) {
+  on = each(original, ladders.numbered(u32.wrap(seed)))
   var rng = random.new(seed)
   level = rng.below(ladder.pool_count)
   var climb = Climb {
-    ..Climb.new(original, seed),
-    fish: Fish.new(original, pilot.spot(level, rng.between(300, 4900), rng.between(100, 1600))),
+    ..Climb.new(on, seed),
+    fish: Fish.new(on, pilot.spot(level, rng.between(300, 4900), rng.between(100, 1600), on)),
     routes: List.filled(level, Route.over),
   }
 

@@ -1,5 +1,8 @@
-// The ladders that there are to play.
-import ./ladder { Ladder, Pool }
+// The ladders that there are to play. Ladder 0 is laid out by hand, and each of the others is drawn
+// from its number. Players compare scores by that number, so a change to what's drawn, or to the
+// order of the draws, spoils every score.
+import random
+import ./ladder { Ladder, Pool, WallHeight, pool_count }
 
 table OriginalPool | title: Str | wall_height: Int | jet: Int | eddy: Int | upwelling: Int
     | upwelling_at: Int {
@@ -21,3 +24,67 @@ pub const original = Ladder.new(0, OriginalPool.all.map(row => Pool {
   upwelling: row.upwelling,
   upwelling_at: row.upwelling_at,
 }))
+
+// None is longer than "Counting Window", which the gauges have room for.
+const titles: List<Text> = [
+  "Otter Run", "Heron Pool", "Millrace", "The Narrows", "Willow Bend", "Gravel Bar", "The Churn",
+  "Dipper Pool", "Iron Sluice", "Fern Hollow", "The Kettle", "Osprey Reach", "Moss Step",
+  "Cedar Pool", "Keeper's Weir", "Eel Corner", "Slate Basin", "Mink Hole", "Birch Shade",
+  "Gauge House", "The Washtub", "Lamprey Ledge", "Pebble Reach", "Old Spillway",
+]
+
+// A pool that favors going over has a low wall and a fierce jet, and one that favors going under
+// has a high wall and a gentle jet. Jets are in tenths of a meter a second, as the gauge shows
+// them.
+table Kind     | least_jet: Int | most_jet: Int {
+  favors_over  | 15             | 19
+  favors_under | 6              | 9
+  any_mix      | 6              | 19
+}
+
+const later_kinds: List<Kind> = [
+  :favors_over,
+  :favors_over,
+  :favors_under,
+  :favors_under,
+  :favors_under,
+  :any_mix,
+  :any_mix,
+]
+
+// The least and the most upwelling beneath a wall. A leap then clears a low wall in calm water, and
+// a high one only in a surge.
+table upwellings_for(wall_height: Int) -> (Int, Int) {
+  600  => (18, 36)
+  800  => (22, 29)
+  else => (32, 36)
+}
+
+pub fn numbered(number: u32) -> Ladder {
+  if number == 0 { return original }
+
+  // A stream of its own keeps the pools unrelated to the turbines of the same seed.
+  var rng = random.stream(number, 1), kinds = later_kinds
+  rng.shuffle(edit kinds)
+  kinds.insert(0, :favors_over)
+  names = rng.sample(titles, pool_count)
+  Ladder.new(number, List.filled_by(pool_count, at => draw_pool(edit rng, kinds[at], names[at])))
+}
+
+fn draw_pool(edit rng: random.Rng, kind: Kind, take title: Text) -> Pool {
+  wall_height: WallHeight = match kind {
+    :favors_over => 600
+    :favors_under => 200 * rng.between(4, 5)
+    :any_mix => 200 * rng.between(3, 5)
+  }
+
+  (least_upwelling, most_upwelling) = upwellings_for(wall_height)
+  Pool {
+    title,
+    wall_height,
+    jet: 5 * rng.between(kind.least_jet, kind.most_jet),
+    eddy: rng.between(8, 40),
+    upwelling: rng.between(least_upwelling, most_upwelling),
+    upwelling_at: 100 * rng.between(10, 12),
+  }
+}

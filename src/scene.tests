@@ -131,3 +131,29 @@ test "the guide shows from the middle of a pool to 60 cm short of the wall" {
     climb.tick()
   }
 }
+
+test "on any ladder, the guide is true at each wall, and the leap stays in the picture" (
+  number: u32,
+  seed: Int,
+) {
+  var climb = Climb.new(ladders.numbered(number), seed)
+  level = Int(number % 8)
+  while climb.level() < level { pilot.go_over(edit climb) }
+  pilot.swim_to(edit climb, pilot.spot(level, 300, 600, climb.ladder()))
+  pilot.wait_until(edit climb, now => now.station.flow < 180 and now.body.strength > 400)
+  pilot.wait_until(edit climb, now => now.station.flow == 180)
+  pilot.swim_to(edit climb, pilot.spot(level, 2300, 750, climb.ladder()))
+  while not picture(climb).any(line => line.contains("●")) {
+    expect is_lining_up(climb) and not climb.forecast_leap().clears_wall
+    climb.obey(:steer(:upstream))
+    climb.tick()
+  }
+
+  climb.obey(:burst(:leap))
+  while climb.fish.is_leaping() {
+    climb.tick()
+    expect climb.fish.position.y < center_of(climb.ladder(), level).y + least_view.y / 2
+  }
+
+  expect climb.level() == level + 1 and picture(climb).any(line => line.contains("°"))
+}
