@@ -16,7 +16,7 @@ pub type App {
   claim (@screen is :report) == (@climb.ending() is not none)
 
   // Short of starting over, only the clock moves a run on.
-  claim every method except [tick, restart] { climb.is_same_moment(old @climb, @climb) }
+  claim every method except [tick, restart, offer] { climb.is_same_moment(old @climb, @climb) }
 
 pub fn App.new(ladder: Ladder, seed: u32) -> App {
   claim result.seed == seed and identical(result.climb, Climb.new(ladder, seed))
@@ -28,6 +28,14 @@ pub fn App.restart(edit self, ladder: Ladder, seed: u32) {
   claim @seed == seed and identical(@climb, Climb.new(ladder, seed))
 
   self = App { ..App.new(ladder, seed), screen: :playing, shows_guide: @shows_guide }
+}
+
+// Puts another ladder on the title screen, where no run has begun.
+pub fn App.offer(edit self, ladder: Ladder) {
+  proved require @screen is :title
+  claim @screen is :title and @seed == old @seed and identical(@climb, Climb.new(ladder, @seed))
+
+  self = App.new(ladder, @seed)
 }
 
 pub fn App.resume(edit self) {

@@ -42,6 +42,7 @@ pub type Climb {
 // Nothing differs but what the fish means to do.
 pub spec fn is_same_moment(before: Climb, after: Climb) -> Bool {
   fish.has_same_motion(before.fish, after.fish)
+    and identical(after.fish.ladder, before.fish.ladder)
     and identical(after.body, before.body)
     and identical(after.station, before.station)
     and after.ticks == before.ticks

@@ -61,6 +61,8 @@ table upwellings_for(wall_height: Int) -> (Int, Int) {
 }
 
 pub fn numbered(number: u32) -> Ladder {
+  claim result.number == number
+
   if number == 0 { return original }
 
   // A stream of its own keeps the pools unrelated to the turbines of the same seed.

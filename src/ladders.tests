@@ -113,3 +113,13 @@ test "no trick clears a high wall in calm water" (seed: Int) {
     if takeoff_flow == 100 { expect climb.fish.position.y < wall_height }
   }
 }
+
+test "a seed gives the same notices at the same times on every ladder" {
+  var plain = Climb.new(original, 7), other = Climb.new(numbered(each(12, 13)), 7)
+  while plain.ending() is none {
+    expect other.station.notice() == plain.station.notice()
+    expect other.station.flow == plain.station.flow
+    plain.tick()
+    other.tick()
+  }
+}

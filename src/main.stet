@@ -1,4 +1,4 @@
-// fishladder [--seed N]
+// fishladder [--ladder N] [--seed N]
 //
 // Runs the game on the terminal until the player quits.
 import cli
@@ -12,10 +12,11 @@ import ./view
 
 // Swim a salmon up a fish ladder.
 data Options {
-  seed: u32?,  // run the turbines on the same schedule as before
+  ladder: u32 = 0,  // climb another ladder than the original, which is 0
+  seed: u32?,       // run the turbines on the same schedule as before
 }
 
-Options is cli.Cli { seed as "--seed N" }
+Options is cli.Cli { ladder as "--ladder N", seed as "--seed N" }
 
 // How long the program has to finish after a signal such as SIGTERM.
 const time_to_stop = 5s
@@ -37,7 +38,7 @@ fn run_on_screen(edit app: App) -> ui.Ending {
 
 fn main() -> u8 {
   options = cli.read<Options>("fishladder") catch e { return cli.report(e) }
-  var app = App.new(ladders.original, options.seed else view.fresh_seed())
+  var app = App.new(ladders.numbered(options.ladder), options.seed else view.fresh_seed())
   ending = run_on_screen(edit app) catch e {
     return io.report(1, "fishladder: can't use the terminal: {e}")
   }

@@ -39,16 +39,18 @@ test "it says so if there's no terminal" {
   expect main() == 1 and Log.lines.any(line => line.contains("can't use the terminal"))
 }
 
-// The station's row, 7.5 seconds into a run.
-fn first_notice() -> Text {
+// The screen, 7.5 seconds into a run.
+fn early_screen() -> Text {
   Stdin.after(1s, "\r")
   Stdin.after(8520ms, "\x03")
   expect main() == 130
   (drawn, _) = Stdout.out.cut_bytes("\x1b[?1049l")  // This puts the shell's screen back.
   var screen = tui.Pane.new(80, 24, 0)
   _ = screen.push(drawn)
-  screen.frame(0).text().lines()[1]
+  screen.frame(0).text()
 }
+
+fn first_notice() -> Text { early_screen().lines()[1] }
 
 // These seeds first change the turbines after 11, 9.1 and 9.25 seconds.
 test "--seed chooses the turbines' schedule" {
@@ -83,4 +85,25 @@ test "Ctrl-C and Q quit from a screen that's too small, and Ctrl-Z doesn't suspe
 
   // The shell's screen is put back only at the end.
   expect Stdout.out.utf8_lossy().count("\x1b[?1049l") == 1
+}
+
+test "--ladder chooses the pools, and --seed the turbines" {
+  run_as_written()
+  (ladder, first_pool) = each(
+    (List<Text>(), "Tailrace  pool 1 of 8   wall 60 cm   jet 1.1 m/s"),
+    (["--ladder", "0"], "Tailrace  pool 1 of 8   wall 60 cm   jet 1.1 m/s"),
+    (["--ladder", "12"], "The Churn  pool 1 of 8   wall 60 cm   jet 1.5 m/s"),
+    (["--ladder", "13"], "Gravel Bar  pool 1 of 8   wall 60 cm   jet 1.6 m/s"),
+    (["--ladder", "4294967295"], "Gauge House  pool 1 of 8   wall 60 cm   jet 1.8 m/s"),
+  )
+  (seed, notice) = each(("7", "to 180% in 2 s"), ("0", "to 180% in 4 s"))
+  Env.arguments = ladder + ["--seed", seed]
+  screen = early_screen()
+  expect screen.lines()[0].contains(first_pool) and screen.lines()[1].contains(notice)
+}
+
+test "a ladder that can't be used is refused in one line" {
+  Env.arguments = ["--ladder", each("x", "-1", "4294967296")]
+  expect main() == 2 and Stdout.out.is_empty()
+  expect Log.lines.size == 1 and Log.lines[0].contains("--ladder")
 }

@@ -6,7 +6,7 @@ import ./gauges { faint, run, strong }
 import ./ladder
 import ./scene
 
-pub const size = (80, 23)
+pub const size = (80, 22)
 
 const map_left = 4
 const map_top = 3

@@ -5,6 +5,8 @@ import ./app { App }
 import ./climb { Command }
 import ./gauges
 import ./help
+import ./ladder { Ladder }
+import ./ladders
 import ./report
 import ./scene
 import ./station
@@ -24,6 +26,17 @@ table command_for(key: Key) -> Command? {
 }
 
 pub fn fresh_seed() -> u32 { u32(Random.below(1_000_000)) }
+
+const last_random_ladder = 999_999
+
+// Each ladder from 1 up is equally likely, apart from the one that's being left.
+fn another_ladder(leaving: Ladder) -> Ladder {
+  claim 1 <= result.number <= 999_999 and result.number != leaving.number
+
+  is_in_draw = 1 <= leaving.number <= last_random_ladder
+  drawn = 1 + Random.below(if is_in_draw { last_random_ladder - 1 } else { last_random_ladder })
+  ladders.numbered(u32(if is_in_draw and drawn >= leaving.number { drawn + 1 } else { drawn }))
+}
 
 // This runs again after every key or timer, so change the state only inside a handler, such as
 // `if ui.every(…)`.
@@ -88,8 +101,17 @@ fn key_in(event: Event) -> Key? {
 fn handle_key(edit app: App, key: Key) {
   // No key moves a run on, and none that's pressed during play throws it away.
   claim climb.is_same_moment(old app.climb, app.climb)
-    or (old app.screen is :paused | :report
+    or (old app.screen is not :playing
       and identical(app.climb, climb.Climb.new(app.climb.ladder(), app.seed)))
+
+  // L changes the ladder on the title and closing screens, and nothing else does.
+  spec picks_ladder = key == :char('l') and old app.screen is :title | :report
+  claim if picks_ladder {
+    1 <= app.climb.ladder().number <= 999_999
+      and app.climb.ladder().number != (old app.climb).ladder().number
+  } else {
+    identical(app.climb.ladder(), (old app.climb).ladder())
+  }
 
   match (app.screen, key) {
     (:playing, :char('p') | :char('q') | :escape) => app.pause()
@@ -99,6 +121,8 @@ fn handle_key(edit app: App, key: Key) {
     (:title | :paused, :enter | :char(' ') | :char('p')) => app.resume()
     (:paused | :report, :char('r')) => app.restart(app.climb.ladder(), app.seed)
     (:report, :enter) => app.restart(app.climb.ladder(), fresh_seed())
+    (:report, :char('l')) => app.restart(another_ladder(app.climb.ladder()), fresh_seed())
+    (:title, :char('l')) => app.offer(another_ladder(app.climb.ladder()))
     else => {}
   }
 }
@@ -107,15 +131,18 @@ fn show_screen(edit app: App) {
   match app.screen {
     :title => {
       page(help.size, help.draw)
-      keys([("Enter", "start"), ("Q", "quit")])
+      numbers(app)
+      keys([("Enter", "start"), ("L", "new ladder"), ("Q", "quit")])
     }
     :paused => {
       page(help.size, help.draw)
+      numbers(app)
       keys([("Paused.", ""), ("Enter", "go on"), ("R", "start over"), ("Q", "quit")])
     }
     :report => {
       page(report.size, (edit frame) => report.draw(edit frame, app.climb))
-      keys([("Enter", "new run"), ("R", "same turbines again (seed {app.seed})"), ("Q", "quit")])
+      numbers(app)
+      keys([("Enter", "new run"), ("R", "same turbines again"), ("L", "new ladder"), ("Q", "quit")])
     }
     :playing => {
       if ui.every("tick", tick_time) { app.tick() }
@@ -132,6 +159,10 @@ fn show_screen(edit app: App) {
       ])
     }
   }
+}
+
+fn numbers(app: App) {
+  line([gauges.run(" Ladder {app.climb.ladder().number}, seed {app.seed}", gauges.faint)])
 }
 
 fn keys(pairs: [(Str, Str)]) { line(gauges.keys_row(pairs)) }

@@ -160,7 +160,7 @@ test "the report stays up while the player is still pressing the game's keys" {
   var player = Player.new()
   player.starve()
   player.press(" fwasd\x1b[C")
-  expect player.screen().contains("Where her fat went") and player.screen().contains("seed 1)")
+  expect player.screen().contains("Where her fat went") and player.screen().contains("seed 1\n")
 }
 
 fn Player.at(screen: Screen) -> Player {
@@ -299,7 +299,7 @@ test "the report survives Enter and R on a screen that's too small, and Q still 
 }
 
 const keys_but_q: List<Text> =
-  arrows + "\r \x1bprgfwasdPRGx\t".char_list().map(char => "{char}") + ["\x1bq", "\x1br"]
+  arrows + "\r \x1bprglfwasdPRGLx\t".char_list().map(char => "{char}") + ["\x1bq", "\x1br"]
 
 // The keys may arrive along with the resize, before the game has drawn anything at that size.
 test "no keys on a screen that's too small change anything, then or later" (seed: Int) {
@@ -322,6 +322,7 @@ test "no keys on a screen that's too small change anything, then or later" (seed
   player.wait(3)
   (app, run) = (player.app, untouched.climb)
   expect app.screen == untouched.screen and app.seed == 1 and app.shows_guide
+  expect app.climb.ladder() == original
   expect app.climb.ticks == run.ticks and app.climb.fish == run.fish and app.climb.body == run.body
   expect not player.session.has_quit()
 }
@@ -337,4 +338,89 @@ test "a key that's typed before the first frame still counts" {
   var player = Player { app: App.new(original, 1), session: ui.Session.new((80, 24)) }
   player.press("\r")
   expect player.app.screen is :playing
+}
+
+fn Player.on(number: u32, seed: u32) -> Player {
+  var player = Player {
+    app: App.new(ladders.numbered(number), seed),
+    session: ui.Session.new((80, 24)),
+  }
+
+  _ = player.screen()
+  player
+}
+
+// The ladder's number and the seed, if they're on the screen as they are in the game.
+fn Player.numbers(edit self) -> (Int, Int) {
+  (number, seed) = (@app.climb.ladder().number, @app.seed)
+  expect @screen().lines().any(row => row.trim() == "Ladder {number}, seed {seed}")
+  expect not @screen().contains("…") and @app.climb.ladder() == ladders.numbered(number)
+  (number, seed)
+}
+
+test "the largest ladder and seed show whole on the title, pause and closing screens" {
+  var player = Player.on(4_294_967_295, 4_294_967_295)
+  expect player.numbers() == (4_294_967_295, 4_294_967_295)
+  expect player.screen().contains("warning of every change.")
+  player.press("\rp")
+  expect player.app.screen is :paused and player.numbers() == (4_294_967_295, 4_294_967_295)
+  player.press("\r")
+  player.starve()
+  expect player.numbers() == (4_294_967_295, 4_294_967_295)
+  expect player.screen().contains("Left over")
+}
+
+test "L picks a ladder on the title screen, which then lasts through pauses, R and Enter" {
+  var player = Player.on(0, 7)
+  player.press(each("l", "L"))
+  (number, seed) = player.numbers()
+  expect player.app.screen is :title and seed == 7 and 1 <= number <= 999_999
+
+  player.press("\r")
+  player.wait(5)
+  for (before, screen) in [("", Screen.playing), ("p", Screen.paused)] {
+    player.press(before)
+    (shown, fish) = (player.screen(), player.app.climb.fish)
+    player.press("l")
+    expect player.app.screen == screen and player.screen() == shown
+    expect player.app.climb.fish == fish and player.app.climb.ticks == 5
+  }
+
+  player.press("rp")
+  expect player.numbers() == (number, 7) and player.app.climb.ticks == 0
+  player.press("\r")
+  player.starve()
+  Random.below.answer_next(77)
+  player.press("\r")
+  expect player.app.screen is :playing
+  player.press("p")
+  expect player.numbers() == (number, 77)
+}
+
+test "L on the closing screen starts a run on another ladder, with a new seed" {
+  var player = Player.on(12, 7)
+  player.press("\rg")
+  player.starve()
+  Random.below.answer_next(4)
+  Random.below.answer_next(77)
+  player.press("l")
+  expect player.app.screen is :playing and player.app.climb.ticks == 0
+  expect player.screen().contains(ladders.numbered(5).pools[0].title) and not player.app.shows_guide
+  player.press("p")
+  expect player.numbers() == (5, 77)
+}
+
+test "L can pick any ladder from 1 to 999,999 but the one that's being left" {
+  (leaving, drawn, picked) = each(
+    (0, 0, 1),
+    (0, 999_998, 999_999),
+    (1, 0, 2),
+    (12, 10, 11),
+    (12, 11, 13),
+    (12, 999_997, 999_999),
+    (999_999, 999_997, 999_998),
+    (1_000_000, 999_998, 999_999),
+  )
+  Random.below.answer_next(drawn)
+  expect another_ladder(ladders.numbered(u32(leaving))).number == picked
 }
