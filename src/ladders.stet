@@ -53,11 +53,11 @@ const later_kinds: List<Kind> = [
 ]
 
 // The least and the most upwelling beneath a wall. A leap then clears a low wall in calm water, and
-// a high one only in a surge.
+// a high one only in a surge. With any less, the guide would show ●●● too briefly to act on.
 table upwellings_for(wall_height: Int) -> (Int, Int) {
   600  => (18, 36)
-  800  => (22, 29)
-  else => (32, 36)
+  800  => (24, 29)
+  else => (34, 36)
 }
 
 pub fn numbered(number: u32) -> Ladder {

@@ -123,3 +123,21 @@ test "a seed gives the same notices at the same times on every ladder" {
     other.tick()
   }
 }
+
+test "at every wall that can be drawn, a player has 0.4 seconds to act on the guide" {
+  (wall_height, upwelling_at) = (each(600, 800, 1000), each(1000, 1100, 1200))
+  (upwelling, eddy) = (upwellings_for(wall_height).0, each(8, 24, 40))
+  pool = Pool { title: "", wall_height, jet: 30, eddy, upwelling, upwelling_at }
+  var climb = midway_up(pool, pool), chances = 0
+  pilot.wait_until(
+    edit climb,
+    now => now.station.flow == if wall_height == 600 { 100 } else { 180 },
+  )
+  while climb.fish.position.x < 4600 {
+    if climb.forecast_leap().clears_wall { chances += 1 }
+    climb.obey(:steer(:upstream))
+    climb.tick()
+  }
+
+  expect chances >= 8
+}
