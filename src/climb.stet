@@ -229,6 +229,9 @@ fn expense_at(on: Ladder, position: Vector, activity: Activity) -> Expense {
   }
 }
 
+// The run as a player knows it, in which to try things out without seeing the future.
+pub fn Climb.as_announced(self) -> Climb { Climb { ..self, station: @station.as_announced() } }
+
 pub data Forecast { path: List<Vector>, clears_wall: Bool }
 
 // Where a leap that began now would go. It's played out on a copy of the run, so it allows for the

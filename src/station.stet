@@ -14,6 +14,9 @@ pub type Flow = Int where 100 <= it <= 180
 // The most that the flow changes in a tick.
 const flow_step = 2
 
+// An hour, which is longer than any fish lives.
+const far_off = 3600 * ticks_per_second
+
 pub fn flow_with(turbines: Turbines) -> Flow { 100 + 40 * turbines }
 
 pub data Notice { turbines: Turbines, ticks_left: Int }
@@ -47,6 +50,24 @@ pub fn Station.notice(self) -> Notice? {
 
   if @ticks_to_change > warning_ticks { return none }
   Notice { turbines: @next, ticks_left: @ticks_to_change }
+}
+
+// The station as a player knows it. It keeps any notice that's up, and forgets the real schedule.
+pub fn Station.as_announced(self) -> Station {
+  claim looks_the_same(result, self)
+
+  unannounced = Notice { turbines: if @turbines == 0 { 2 } else { 0 }, ticks_left: far_off }
+  change = @notice() else unannounced
+  Station { ..self, next: change.turbines, ticks_to_change: change.ticks_left, rng: random.new(0) }
+}
+
+pub spec fn looks_the_same(one: Station, other: Station) -> Bool {
+  one.turbines == other.turbines and one.flow == other.flow and one.notice() == other.notice()
+}
+
+pub proof fn nothing_unannounced_is_known(one: Station, other: Station) {
+  require looks_the_same(one, other)
+  claim identical(one.as_announced(), other.as_announced())
 }
 
 // What may happen in one tick. A notice goes up a full five seconds ahead, counts down, and comes

@@ -56,3 +56,23 @@ test "the turbines change every 8 to 12 seconds, and swing from none to both and
     waited = 0
   }
 }
+
+test "what's been announced is enough to know the flow for five seconds" (seed: Int) {
+  var station = Station.new(seed)
+  real = flows(seed)
+  for now in 0..1000 {
+    var known = station.as_announced()
+    for ahead in 0..warning_ticks {
+      known.tick()
+      expect known.flow == real[now + ahead]
+    }
+
+    station.tick()
+  }
+}
+
+test "with no notice up, no change is known of" (seed: Int) {
+  var known = Station.new(seed).as_announced()
+  for _ in 0..five_minutes { known.tick() }
+  expect known.turbines == 0 and known.notice() is none
+}
