@@ -1,0 +1,136 @@
+// Par: the run of a careful fish. She rests at the foot of each pool until her sprint is full,
+// tries the way ahead on a copy of the run that knows only what's been announced, and sets off if
+// it works.
+import ./body
+import ./climb { Climb, Command }
+import ./ladder { Ladder }
+import ./station { warning_ticks }
+import ./vector { Vector }
+
+// What's pressed before each tick, if anything.
+pub type Keys = List<Command?>
+
+// She rests if she's no further up a pool than this, which is about where a leap comes down.
+const foot_of_pool = 1500
+
+// The eddy runs at about this depth, which also leaves room for the run-up to a leap.
+const cruising_depth = 750
+
+// While she waits, she looks at the water this often.
+const glance_ticks = 10
+
+// She gives up on a way ahead that takes longer than this.
+const longest_plan = 15 * station.ticks_per_second
+
+// Par's run is just what her keys do, so nothing in how she chooses them can bend the rules.
+pub fn play(on: Ladder, seed: Int) -> Climb { replay(on, seed, keys(on, seed)) }
+
+pub fn replay(on: Ladder, seed: Int, pressed: Keys) -> Climb {
+  var run = Climb.new(on, seed)
+  for key in pressed { press(edit run, key) }
+  run
+}
+
+fn press(edit run: Climb, key: Command?) {
+  if key is some(command) { run.obey(command) }
+  run.tick()
+}
+
+pub fn keys(on: Ladder, seed: Int) -> Keys {
+  var attempt = Attempt { run: Climb.new(on, seed) }
+  while attempt.run.ending() is none {
+    for key in next_keys(attempt.run) { attempt.press(key) }
+  }
+
+  attempt.keys
+}
+
+// Only the next five seconds are certain. So she stops a longer plan to look again, and does that
+// for the last time when just five seconds of it are left.
+fn next_keys(run: Climb) -> Keys {
+  planned = plan(run.as_announced())
+  if planned.size <= warning_ticks { return planned }
+  copy planned[..min(planned.size - warning_ticks, warning_ticks)]
+}
+
+fn plan(known: Climb) -> Keys {
+  if known.level() == ladder.pool_count { return [:steer(:upstream)] }
+  is_at_foot = ladder.along_pool(known.fish.position.x) < foot_of_pool
+  if is_at_foot and known.body.strength < body.full_strength { return rest(known) }
+  go_over(known) else rest(known)
+}
+
+// She keeps still in slack water, and otherwise makes for the nearer corner.
+fn rest(known: Climb) -> Keys {
+  if known.current().length() <= body.resting_speed { return List.filled(glance_ticks, none) }
+  is_near_wall = ladder.along_pool(known.fish.position.x) > ladder.wall_face / 2
+  corner = spot(known, if is_near_wall { 300 } else { ladder.wall_face - 600 }, 600)
+  var attempt = Attempt { run: known }
+  for _ in 0..glance_ticks / 2 { attempt.press(stroke_toward(attempt.run, corner)) }
+  attempt.keys
+}
+
+// She rides the eddy toward the upwelling, and leaps as soon as that would clear the wall.
+fn go_over(known: Climb) -> Keys? {
+  upwelling_at = known.ladder().pools[known.level()].upwelling_at
+  var approach = Attempt { run: known }
+  approach.swim_to(spot(known, upwelling_at + 800, cruising_depth))
+  while approach.is_short_of(spot(known, upwelling_at + 300, cruising_depth)) {
+    for _ in 0..2 { approach.press(:steer(:upstream)) }
+    var leap = copy approach
+    leap.press(:burst(:leap))
+    while leap.can_go_on() and leap.run.fish.is_leaping() { leap.press(none) }
+    if leap.run.level() > known.level() { return leap.keys }
+  }
+
+  none
+}
+
+// A point this far back from the wall of the pool that she's in, and this far below its surface.
+fn spot(run: Climb, from_wall: Int, depth: Int) -> Vector {
+  Vector {
+    x: run.level() * ladder.pool_length + ladder.wall_face - from_wall,
+    y: run.ladder().surface(run.level()) - depth,
+  }
+}
+
+// It's none once she's within a stroke of the goal. A stroke outlasts its tick, so taking turns
+// between two keys makes a diagonal.
+fn stroke_toward(run: Climb, goal: Vector) -> Command? {
+  gap = goal.minus(run.fish.position)
+  across: Command? = if gap.x > 0 {
+    :steer(:upstream)
+  } else if gap.x < -280 {
+    :steer(:downstream)
+  } else {
+    none
+  }
+
+  upward: Command? = if gap.y > 130 {
+    :steer(:up)
+  } else if gap.y < -130 {
+    :steer(:down)
+  } else {
+    none
+  }
+
+  if run.ticks % 2 == 0 { across else upward } else { upward else across }
+}
+
+// A run, and the keys that have been pressed in it since some moment.
+type Attempt { run: Climb, keys: Keys = [] }
+
+fn Attempt.press(edit self, key: Command?) {
+  @keys.push(key)
+  press(edit @run, key)
+}
+
+fn Attempt.can_go_on(self) -> Bool { @keys.size < longest_plan and @run.ending() is none }
+
+fn Attempt.is_short_of(self, goal: Vector) -> Bool {
+  @can_go_on() and @run.fish.position.x < goal.x
+}
+
+fn Attempt.swim_to(edit self, goal: Vector) {
+  while @can_go_on() and stroke_toward(@run, goal) is some(key) { @press(key) }
+}

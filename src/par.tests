@@ -1,0 +1,75 @@
+import random
+import ./ladder { Pool }
+import ./ladders { original }
+import ./pilot
+
+test "over seeds 1 to 100, she averages at least 3,450 eggs on the original ladder" {
+  set_time_limit(120s)
+  eggs = List.filled_by(100, at => play(original, at + 1).eggs())
+  expect eggs.all(laid => laid > 0) and eggs.sum() >= 345_000
+}
+
+// Even eight of her dearest pool wouldn't starve her.
+fn expect_easy_finish(run: Climb) {
+  expect run.ending() == :reached_lake
+  for pool in 0..ladder.pool_count {
+    burned = run.body.burned.map((expense, fat) => if expense.pool == pool { fat } else { 0 })
+    expect burned.sum() < body.full_fat / ladder.pool_count
+  }
+}
+
+test "she reaches the lake on any ladder, with any seed" (number: u32, seed: u32) {
+  run = play(ladders.numbered(number), seed)
+  expect_easy_finish(run)
+  expect run.ticks == keys(ladders.numbered(number), seed).size
+}
+
+test "she climbs a ladder that has eight of any of the hardest pools" (seed: u32) {
+  (wall_height, upwelling) = each((600, 18), (800, 24), (1000, 34))
+  var rng = random.new(seed)
+  pool = Pool {
+    title: "",
+    wall_height,
+    jet: 95,
+    eddy: [8, 40][rng.below(2)],
+    upwelling,
+    upwelling_at: 100 * rng.between(10, 12),
+  }
+
+  expect_easy_finish(play(Ladder.new(1, List.filled(8, pool)), seed))
+}
+
+test "she finds her way on from wherever a flailing fish has got to" (number: u32, seed: u32) {
+  var run = Climb.new(ladders.numbered(number), seed), rng = random.new(seed)
+  for _ in 0..rng.below(400) {
+    pilot.flail(edit run, edit rng)
+    run.tick()
+  }
+
+  while run.ending() is none {
+    for key in next_keys(run) { press(edit run, key) }
+  }
+
+  expect run.ending() == :reached_lake
+}
+
+// The first tick before which a player could tell these seeds apart.
+fn first_difference(one_seed: Int, other_seed: Int) -> Int {
+  var one = station.Station.new(one_seed), other = station.Station.new(other_seed), ticks = 0
+  while one.notice() == other.notice() {
+    one.tick()
+    other.tick()
+    ticks += 1
+  }
+
+  ticks
+}
+
+// The first wall is high, so her very first decision hangs on the turbines.
+test "she presses the same keys with two seeds, until a notice tells them apart" (seed: u32) {
+  pool = Pool { title: "", wall_height: 1000, jet: 45, eddy: 8, upwelling: 34, upwelling_at: 1000 }
+  on = Ladder.new(1, List.filled(8, pool))
+  (one, other) = (Int(seed), Int(seed) + 1)
+  same_for = first_difference(one, other)
+  expect keys(on, one).first_items(same_for) == keys(on, other).first_items(same_for)
+}
