@@ -16,6 +16,10 @@ const foot_of_pool = 1500
 // The eddy runs at about this depth, which also leaves room for the run-up to a leap.
 const cruising_depth = 750
 
+// The most fat that she'll pay to go under a wall that she can't leap yet. That's about what a leap
+// and the usual wait for a surge come to.
+const dearest_dive = 3800
+
 // While she waits, she looks at the water this often.
 const glance_ticks = 10
 
@@ -36,10 +40,11 @@ fn press(edit run: Climb, key: Command?) {
   run.tick()
 }
 
-pub fn keys(on: Ladder, seed: Int) -> Keys {
+// Leaps alone are only for comparison.
+pub fn keys(on: Ladder, seed: Int, may_go_under: Bool = true) -> Keys {
   var attempt = Attempt { run: Climb.new(on, seed) }
   while attempt.run.ending() is none {
-    for key in next_keys(attempt.run) { attempt.press(key) }
+    for key in next_keys(attempt.run, may_go_under) { attempt.press(key) }
   }
 
   attempt.keys
@@ -47,17 +52,20 @@ pub fn keys(on: Ladder, seed: Int) -> Keys {
 
 // Only the next five seconds are certain. So she stops a longer plan to look again, and does that
 // for the last time when just five seconds of it are left.
-fn next_keys(run: Climb) -> Keys {
-  planned = plan(run.as_announced())
+fn next_keys(run: Climb, may_go_under: Bool) -> Keys {
+  planned = plan(run.as_announced(), may_go_under)
   if planned.size <= warning_ticks { return planned }
   copy planned[..min(planned.size - warning_ticks, warning_ticks)]
 }
 
-fn plan(known: Climb) -> Keys {
+fn plan(known: Climb, may_go_under: Bool) -> Keys {
   if known.level() == ladder.pool_count { return [:steer(:upstream)] }
   is_at_foot = ladder.along_pool(known.fish.position.x) < foot_of_pool
   if is_at_foot and known.body.strength < body.full_strength { return rest(known) }
-  go_over(known) else rest(known)
+  if go_over(known) is some(leap) { return leap }
+  is_surge_coming = known.station.notice()?.turbines == 2
+  if may_go_under and not is_surge_coming and go_under(known) is some(dive) { return dive }
+  rest(known)
 }
 
 // She keeps still in slack water, and otherwise makes for the nearer corner.
@@ -84,6 +92,19 @@ fn go_over(known: Climb) -> Keys? {
   }
 
   none
+}
+
+// She leaves the eddy late, swims through the opening without a sprint, and rises out of its pull.
+// It's none if the jet makes that too dear.
+fn go_under(known: Climb) -> Keys? {
+  var dive = Attempt { run: known }
+  dive.head_for(spot(known, 1600, cruising_depth))  // Up to here, a leap would cost the same.
+  fat_at_fork = dive.run.body.fat
+  dive.head_for(spot(known, 900, cruising_depth))
+  dive.head_for(spot(known, -600, 1400))
+  dive.head_for(spot(known, -1000, 0))
+  is_cheap = fat_at_fork - dive.run.body.fat <= dearest_dive
+  if dive.run.level() > known.level() and is_cheap { dive.keys } else { none }
 }
 
 // A point this far back from the wall of the pool that she's in, and this far below its surface.
@@ -133,4 +154,9 @@ fn Attempt.is_short_of(self, goal: Vector) -> Bool {
 
 fn Attempt.swim_to(edit self, goal: Vector) {
   while @can_go_on() and stroke_toward(@run, goal) is some(key) { @press(key) }
+}
+
+// This stops as soon as she's level with the goal, however far above or below it.
+fn Attempt.head_for(edit self, goal: Vector) {
+  while @is_short_of(goal) { @press(stroke_toward(@run, goal)) }
 }

@@ -9,6 +9,21 @@ test "over seeds 1 to 100, she averages at least 3,450 eggs on the original ladd
   expect eggs.all(laid => laid > 0) and eggs.sum() >= 345_000
 }
 
+test "over ladders 1 to 100, she goes under one wall in eight, and is the better for it" {
+  set_time_limit(120s)
+  var dives = 0, eggs = 0, eggs_by_leaps = 0
+  for number in 1..=100 {
+    on = ladders.numbered(u32(number))
+    (run, leaper) = (play(on, 7), replay(on, 7, keys(on, 7, may_go_under: false)))
+    expect run.eggs() > 0 and leaper.eggs() > 0 and not leaper.routes.has(:under)
+    dives += run.routes.count(route => route is :under)
+    eggs += run.eggs()
+    eggs_by_leaps += leaper.eggs()
+  }
+
+  expect dives >= 100 and eggs > eggs_by_leaps
+}
+
 // Even eight of her dearest pool wouldn't starve her.
 fn expect_easy_finish(run: Climb) {
   expect run.ending() == :reached_lake
@@ -47,7 +62,7 @@ test "she finds her way on from wherever a flailing fish has got to" (number: u3
   }
 
   while run.ending() is none {
-    for key in next_keys(run) { press(edit run, key) }
+    for key in next_keys(run, may_go_under: true) { press(edit run, key) }
   }
 
   expect run.ending() == :reached_lake
