@@ -1,6 +1,7 @@
 // What the program holds besides the run itself. This module knows nothing about keys.
 import ./climb { Climb, Command }
 import ./ladder { Ladder }
+import ./par
 import ./scene
 import ./vector { Vector }
 
@@ -12,8 +13,13 @@ pub type App {
   pub readonly camera: Vector,
   pub readonly screen: Screen = :title,
   pub readonly shows_guide: Bool = true,
+  pub readonly par: Climb? = none,
 }
   claim (@screen is :report) == (@climb.ending() is not none)
+
+  // A finished run has a par, which follows from the ladder and the seed alone.
+  claim (@screen is :report) == (@par is not none)
+  claim if @par is some(run) { identical(run, par.play(@climb.ladder(), @seed)) }
 
   // Short of starting over, only the clock moves a run on.
   claim every method except [tick, restart, offer] { climb.is_same_moment(old @climb, @climb) }
@@ -65,7 +71,9 @@ pub fn App.tick(edit self) {
 
   if @screen is not :playing { return }
   @climb.tick()
-  if @climb.ending() is not none { @screen = :report }
+  if @climb.ending() is not none {
+    (@screen, @par) = (:report, par.play(@climb.ladder(), @seed))
+  }
 
   // The camera stays still within a pool, and glides to the next.
   gap = scene.center_of(@climb.ladder(), @climb.level()).minus(@camera)

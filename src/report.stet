@@ -1,4 +1,4 @@
-// The screen at the end of a run: the eggs, and a map of where the fat went.
+// The screen at the end of a run: the eggs against par, and a map of where the fat went.
 import extra/tui { Color, Frame, Style }
 import ./body { Activity, Body, Expense }
 import ./climb { Climb, map_columns, map_rows }
@@ -67,13 +67,18 @@ fn percentages(amounts: [Size]) -> List<Int> {
 
 fn percent(fat: Int) -> Int { (fat * 100 + body.full_fat / 2) / body.full_fat }
 
-pub fn draw(edit frame: Frame, climb: Climb) {
-  draw_headline(edit frame, climb)
+pub fn draw(edit frame: Frame, climb: Climb, par: Size) {
+  draw_headline(edit frame, climb, par)
   draw_map(edit frame, climb)
   draw_activities(edit frame, climb.body)
 }
 
-fn draw_headline(edit frame: Frame, climb: Climb) {
+fn standing(eggs: Size, par: Size) -> Text {
+  if eggs == par { return "level with par" }
+  "{(eggs - par).abs().with_commas()} {if eggs < par { "behind" } else { "ahead of" }} par"
+}
+
+fn draw_headline(edit frame: Frame, climb: Climb, par: Size) {
   time = gauges.time_text(climb.ticks)
   eggs = Style { color: scene.salmon, bold: true }
   if climb.ending() == :reached_lake {
@@ -92,16 +97,22 @@ fn draw_headline(edit frame: Frame, climb: Climb) {
     frame.put(map_left, 0, "Her fat ran out after {time}, and she lays no eggs.", strong)
     frame.put(map_left, 1, "Rest in the dark water, and don't linger in a jet.", faint)
   }
+
+  frame.put_row(map_left, 2, [
+    run("Par is {par.with_commas()} eggs, so she's "),
+    run(standing(climb.eggs(), par), strong),
+    run("."),
+  ])
 }
 
 fn draw_map(edit frame: Frame, climb: Climb) {
-  frame.put(map_left, map_top, "Where her fat went", strong)
+  frame.put(map_left, map_top + 1, "Where her fat went", strong)
   var legend: List<tui.Run> = [run("little ", faint)]
   for heat in Heat.all[1..] {
     legend.push(run(heat.glyph.repeat(2), Style { color: heat.color }))
   }
 
-  frame.put_row(map_left, map_top + 1, legend + [run(" much", faint)])
+  frame.put_row(map_left, map_top + 2, legend + [run(" much", faint)])
 
   by_pool =
     List.filled_by(ladder.pool_count, pool => burned_where(climb.body, it => it.pool == pool))

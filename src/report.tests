@@ -5,7 +5,7 @@ import ./pilot
 
 fn text_of(climb: Climb) -> Text {
   var frame = Frame.new(size)
-  draw(edit frame, climb)
+  draw(edit frame, climb, par: 3675)
   frame.text()
 }
 
@@ -24,6 +24,13 @@ fn percentages_in(lines: [Str]) -> List<Int> {
 expect heat_of(0) == :untouched and heat_of(1) == :low and heat_of(499) == :low
 expect heat_of(500) == :medium and heat_of(1250) == :high and heat_of(body.full_fat) == :highest
 expect percentages([41_666, 41_667, 41_667]) == [33, 34, 33]
+
+test standing {
+  3557, 3557 => "level with par"
+  3557, 3675 => "118 behind par"
+  3715, 3675 => "40 ahead of par"
+  0, 3675    => "3,675 behind par"
+}
 
 test "the pools and the activities each account for all of the fat" {
   route = each(Route.all)

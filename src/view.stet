@@ -140,7 +140,8 @@ fn show_screen(edit app: App) {
       keys([("Paused.", ""), ("Enter", "go on"), ("R", "start over"), ("Q", "quit")])
     }
     :report => {
-      page(report.size, (edit frame) => report.draw(edit frame, app.climb))
+      par = app.par else panic("a finished run has a par")
+      page(report.size, (edit frame) => report.draw(edit frame, app.climb, par.eggs()))
       numbers(app)
       keys([("Enter", "new run"), ("R", "same turbines again"), ("L", "new ladder"), ("Q", "quit")])
     }

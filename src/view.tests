@@ -3,6 +3,7 @@ import random
 import ./app { Screen }
 import ./ladder
 import ./ladders { original }
+import ./par
 
 type Player { app: App, session: ui.Session }
 
@@ -423,4 +424,40 @@ test "L can pick any ladder from 1 to 999,999 but the one that's being left" {
   )
   Random.below.answer_next(drawn)
   expect another_ladder(ladders.numbered(u32(leaving))).number == picked
+}
+
+table key_for(command: Command) -> Str {
+  :steer(:upstream)   => "d"
+  :steer(:downstream) => "a"
+  :steer(:up)         => "w"
+  :steer(:down)       => "s"
+  :burst(:sprint)     => "f"
+  :burst(:leap)       => " "
+}
+
+// Presses each key on the keyboard, and lets the timer bring the tick that follows it.
+fn Player.play(edit self, keys: par.Keys) {
+  for key in keys {
+    if key is some(command) { @press(key_for(command)) }
+    @wait(1)
+  }
+}
+
+test "par's own keys, played tick for tick, are level with par" {
+  set_time_limit(120s)
+  var player = Player.on(12, 7)
+  player.press("\r")
+  player.play(par.keys(ladders.numbered(12), 7))
+  eggs = player.app.climb.eggs().with_commas()
+  expect player.screen().contains("with {eggs} of her 5,000 eggs")
+  expect player.screen().contains("Par is {eggs} eggs, so she's level with par.")
+}
+
+test "a fish that starves is behind par by all of par's eggs" {
+  var player = Player.on(0, 7)
+  player.press("\r")
+  player.starve()
+  eggs = par.play(original, 7).eggs().with_commas()
+  expect player.screen().contains("ran out after 10:25")
+  expect player.screen().contains("Par is {eggs} eggs, so she's {eggs} behind par.")
 }
