@@ -5,6 +5,7 @@ import ./climb { Climb, map_columns, map_rows }
 import ./gauges { faint, run, strong }
 import ./ladder
 import ./scene
+import ./score
 
 pub const size = (80, 22)
 
@@ -114,9 +115,7 @@ fn draw_map(edit frame: Frame, climb: Climb) {
 
   frame.put_row(map_left, map_top + 2, legend + [run(" much", faint)])
 
-  by_pool =
-    List.filled_by(ladder.pool_count, pool => burned_where(climb.body, it => it.pool == pool))
-  shares = percentages(by_pool + [climb.body.fat])
+  shares = percentages(score.fat_by_pool(climb.body) + [climb.body.fat])
   for pool in 0..ladder.pool_count {
     (left, top) = (map_left + pool * pool_width, map_bottom - map_rows - pool)
     draw_pool(edit frame, climb.body, pool, left, top)
