@@ -14,12 +14,16 @@ pub type App {
   pub readonly screen: Screen = :title,
   pub readonly shows_guide: Bool = true,
   pub readonly par: Climb? = none,
+  pub readonly shows_scorecard: Bool = false,
 }
   claim (@screen is :report) == (@climb.ending() is not none)
 
   // A finished run has a par, which follows from the ladder and the seed alone.
   claim (@screen is :report) == (@par is not none)
   claim if @par is some(run) { identical(run, par.play(@climb.ladder(), @seed)) }
+
+  // The closing screen always opens on the map.
+  claim if @shows_scorecard { @screen is :report }
 
   // Short of starting over, only the clock moves a run on.
   claim every method except [tick, restart, offer] { climb.is_same_moment(old @climb, @climb) }
@@ -54,6 +58,10 @@ pub fn App.pause(edit self) {
 
 pub fn App.toggle_guide(edit self) { @shows_guide = not @shows_guide }
 
+pub fn App.toggle_scorecard(edit self) {
+  if @screen is :report { @shows_scorecard = not @shows_scorecard }
+}
+
 pub fn App.obey(edit self, command: Command) { @climb.obey(command) }
 
 // A claim can't call a method that edits, so it calls this.
@@ -64,6 +72,7 @@ fn a_tick_later(now: Climb) -> Climb {
 }
 
 pub fn App.tick(edit self) {
+  claim @shows_scorecard == old @shows_scorecard
   claim identical(
     @climb,
     if old @screen is :playing { a_tick_later(old @climb) } else { old @climb },

@@ -79,7 +79,7 @@ fn standing(eggs: Size, par: Size) -> Text {
   "{(eggs - par).abs().with_commas()} {if eggs < par { "behind" } else { "ahead of" }} par"
 }
 
-fn draw_headline(edit frame: Frame, climb: Climb, par: Size) {
+pub fn draw_headline(edit frame: Frame, climb: Climb, par: Size) {
   time = gauges.time_text(climb.ticks)
   eggs = Style { color: scene.salmon, bold: true }
   if climb.ending() == :reached_lake {
@@ -118,6 +118,7 @@ fn draw_map(edit frame: Frame, climb: Climb) {
   shares = percentages(score.fat_by_pool(climb.body) + [climb.body.fat])
   for pool in 0..ladder.pool_count {
     (left, top) = (map_left + pool * pool_width, map_bottom - map_rows - pool)
+    frame.put(left, top - 1, "{pool + 1}", faint)
     draw_pool(edit frame, climb.body, pool, left, top)
     route = if climb.routes.get(pool) is some(taken) { taken.name } else { "" }
     frame.put_row(left, top + map_rows, [run("{shares[pool]}% ", strong), run(route, faint)])

@@ -96,6 +96,7 @@ fn expect_true_map(climb: Climb) {
       }
     }
 
+    expect "{lines[top - 1][left]}" == "{pool + 1}"
     caption = lines[top + 4][left..].map(char => "{char}").join("")
     (share, route) = caption.trim().cut(' ')
     expect is_share_of(recorded(climb, it => it.pool == pool), share)

@@ -9,6 +9,7 @@ import ./ladder { Ladder }
 import ./ladders
 import ./report
 import ./scene
+import ./scorecard
 import ./station
 
 const min_columns = 80
@@ -54,6 +55,7 @@ fn show_at_size(edit app: App, columns: Int, rows: Int) {
     identical(app.climb, old app.climb)
       and app.seed == old app.seed
       and app.shows_guide == old app.shows_guide
+      and app.shows_scorecard == old app.shows_scorecard
       and if old app.screen is :playing {
         app.screen is :paused
       } else {
@@ -122,6 +124,7 @@ fn handle_key(edit app: App, key: Key) {
     (:paused | :report, :char('r')) => app.restart(app.climb.ladder(), app.seed)
     (:report, :enter) => app.restart(app.climb.ladder(), fresh_seed())
     (:report, :char('l')) => app.restart(another_ladder(app.climb.ladder()), fresh_seed())
+    (:report, :tab) => app.toggle_scorecard()
     (:title, :char('l')) => app.offer(another_ladder(app.climb.ladder()))
     else => {}
   }
@@ -141,9 +144,20 @@ fn show_screen(edit app: App) {
     }
     :report => {
       par = app.par else panic("a finished run has a par")
-      page(report.size, (edit frame) => report.draw(edit frame, app.climb, par.eggs()))
+      if app.shows_scorecard {
+        page(report.size, (edit frame) => scorecard.draw(edit frame, app.climb, par))
+      } else {
+        page(report.size, (edit frame) => report.draw(edit frame, app.climb, par.eggs()))
+      }
+
       numbers(app)
-      keys([("Enter", "new run"), ("R", "same turbines again"), ("L", "new ladder"), ("Q", "quit")])
+      keys([
+        ("Tab", if app.shows_scorecard { "map" } else { "scorecard" }),
+        ("Enter", "new run"),
+        ("R", "same turbines again"),
+        ("L", "new ladder"),
+        ("Q", "quit"),
+      ])
     }
     :playing => {
       if ui.every("tick", tick_time) { app.tick() }

@@ -225,7 +225,7 @@ fn key_to_press(run: climb.Climb, screen: Str, edit is_backing_off: Bool) -> Str
 
   if screen.contains("●") { return " " }
   position = run.fish.position
-  (along, depth) = (ladder.along_pool(position.x), original.surface_at(position.x) - position.y)
+  (along, depth) = (ladder.along_pool(position.x), run.ladder().surface_at(position.x) - position.y)
   if along < 3200 { is_backing_off = false }
   if along > 4800 and run.body.strength > 600 and run.station.flow == 180 { is_backing_off = true }
   if run.fish.is_leaping() { return "" }
@@ -323,6 +323,7 @@ test "no keys on a screen that's too small change anything, then or later" (seed
   player.wait(3)
   (app, run) = (player.app, untouched.climb)
   expect app.screen == untouched.screen and app.seed == 1 and app.shows_guide
+  expect not app.shows_scorecard
   expect app.climb.ladder() == original
   expect app.climb.ticks == run.ticks and app.climb.fish == run.fish and app.climb.body == run.body
   expect not player.session.has_quit()
@@ -369,6 +370,9 @@ test "the largest ladder and seed show whole on the title, pause and closing scr
   player.starve()
   expect player.numbers() == (4_294_967_295, 4_294_967_295)
   expect player.screen().contains("Left over")
+  player.press("\t")
+  expect player.numbers() == (4_294_967_295, 4_294_967_295)
+  expect player.screen().contains("Total") and player.screen().contains("Q quit")
 }
 
 test "L picks a ladder on the title screen, which then lasts through pauses, R and Enter" {
@@ -443,6 +447,14 @@ fn Player.play(edit self, keys: par.Keys) {
   }
 }
 
+// For each pool on the screen: my route and cost, par's route and cost, and the difference.
+fn Player.scorecard(edit self) -> List<List<Text>> {
+  screen = @screen()
+  rows = screen.lines().filter_map(row => row.cut_text(" m/s").1)
+  expect rows.size == 8 and not screen.contains("…")
+  rows.map(row => row.words().map(word => "{word}"))
+}
+
 test "par's own keys, played tick for tick, are level with par" {
   set_time_limit(120s)
   var player = Player.on(12, 7)
@@ -451,6 +463,12 @@ test "par's own keys, played tick for tick, are level with par" {
   eggs = player.app.climb.eggs().with_commas()
   expect player.screen().contains("with {eggs} of her 5,000 eggs")
   expect player.screen().contains("Par is {eggs} eggs, so she's level with par.")
+
+  player.press("\t")
+  expect player.screen().contains("level with par") and not player.screen().contains("→")
+  for cells in player.scorecard() {
+    expect cells[..2] == cells[2..4] and not cells.has("-") and cells[4] == "0"
+  }
 }
 
 test "a fish that starves is behind par by all of par's eggs" {
@@ -460,4 +478,61 @@ test "a fish that starves is behind par by all of par's eggs" {
   eggs = par.play(original, 7).eggs().with_commas()
   expect player.screen().contains("ran out after 10:25")
   expect player.screen().contains("Par is {eggs} eggs, so she's {eggs} behind par.")
+}
+
+// Plays the rest of a run as a player who follows the guide, and looks at every few ticks.
+fn Player.follow_guide(edit self, ticks_between: Int) {
+  var is_backing_off = false
+  while @app.screen is :playing {
+    screen = @screen()
+    @press(key_to_press(@app.climb, screen, edit is_backing_off))
+    for _ in 0..ticks_between { @app.tick() }
+  }
+}
+
+test "par is the same after a second try, whose closing screen opens on the map again" {
+  set_time_limit(120s)
+  var player = Player.on(12, 7), mine = List<Int>(), pars = List<(Text, List<List<Text>>)>()
+  player.press("\r")
+  for ticks_between in [3, 4] {
+    player.follow_guide(ticks_between)
+    screen = player.screen()
+    expect screen.contains("She reached the lake") and screen.contains("Where her fat went")
+    player.press("\t")
+    mine.push(player.app.climb.eggs())
+    pars.push(
+      ("{screen.lines()[2].cut_text(" eggs").0}", player.scorecard().map(cells => copy cells[2..4]))
+    )
+    player.press("r")
+  }
+
+  expect mine[0] != mine[1] and pars[0] == pars[1] and pars[0].0.contains("Par is 3,")
+}
+
+test "Tab switches between the map and the scorecard, and does nothing on other screens" {
+  screen = each(Screen.all)
+  var player = Player.at(screen)
+  before = player.screen()
+  player.press("\t")
+  if screen is :report {
+    expect player.scorecard().size == 8 and not player.screen().contains("Where her fat went")
+    expect before.contains("Tab scorecard") and player.screen().contains("Tab map")
+    player.press("\t")
+  }
+
+  expect player.screen() == before
+}
+
+test "the closing screen's other keys work on the scorecard too" {
+  (key, numbers) = each(("r", (0, 1)), ("\r", (0, 77)), ("l", (78, 77)))
+  var player = Player.at(:report)
+  player.press("\t")
+  if key != "r" { Random.below.answer_next(77) }
+  if key == "l" { Random.below.answer_next(77) }
+  player.press(key)
+  expect player.app.screen is :playing
+  player.starve()
+  expect player.numbers() == numbers and player.screen().contains("Where her fat went")
+  player.press("\tq")
+  expect player.session.has_quit()
 }
