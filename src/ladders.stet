@@ -60,8 +60,26 @@ table upwellings_for(wall_height: Int) -> (Int, Int) {
   else => (34, 36)
 }
 
+// A jet of 75 is 1.5 m/s, and one of 45 is 0.9 m/s.
+spec fn favors_over(pool: Pool) -> Bool { pool.wall_height == 600 and pool.jet >= 75 }
+spec fn favors_under(pool: Pool) -> Bool { pool.wall_height >= 800 and pool.jet <= 45 }
+
 pub fn numbered(number: u32) -> Ladder {
   claim result.number == number
+
+  // No two pools have the same name.
+  claim if number > 0 {
+    every later in 0..pool_count {
+      every earlier in 0..later { result.pools[earlier].title != result.pools[later].title }
+    }
+  }
+
+  // Every other ladder has its share of pools that favor each route, and starts with a low wall.
+  claim if number > 0 {
+    favors_over(result.pools[0])
+      and result.pools.count(pool => favors_over(pool)) >= 3
+      and result.pools.count(pool => favors_under(pool)) >= 3
+  }
 
   if number == 0 { return original }
 
@@ -70,10 +88,29 @@ pub fn numbered(number: u32) -> Ladder {
   rng.shuffle(edit kinds)
   kinds.insert(0, :favors_over)
   names = rng.sample(titles, pool_count)
-  Ladder.new(number, List.filled_by(pool_count, at => draw_pool(edit rng, kinds[at], names[at])))
+  prove every later in 0..pool_count {
+    every earlier in 0..later { names[earlier] != names[later] }
+  }
+
+  var pools = List<Pool>()
+  for at, kind in kinds {
+    invariant pools.size == at and (at == 0 or favors_over(pools[0]))
+    invariant every done in 0..at { pools[done].title == names[done] }
+    invariant pools.count(pool => favors_over(pool)) >= kinds[..at].count(it => it is :favors_over)
+    invariant pools.count(pool => favors_under(pool))
+      >= kinds[..at].count(it => it is :favors_under)
+
+    pools.push(draw_pool(edit rng, kind, names[at]))
+  }
+
+  Ladder.new(number, pools)
 }
 
 fn draw_pool(edit rng: random.Rng, kind: Kind, take title: Text) -> Pool {
+  claim result.title == title
+  claim if kind is :favors_over { favors_over(result) }
+  claim if kind is :favors_under { favors_under(result) }
+
   wall_height: WallHeight = match kind {
     :favors_over => 600
     :favors_under => 200 * rng.between(4, 5)

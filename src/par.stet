@@ -58,6 +58,18 @@ fn next_keys(run: Climb, may_go_under: Bool) -> Keys {
   copy planned[..min(planned.size - warning_ticks, warning_ticks)]
 }
 
+// Two runs that differ only in what the station hasn't announced get the same keys from her.
+pub proof fn she_knows_of_no_change_before_its_notice(
+  one: Climb,
+  other: Climb,
+  may_go_under: Bool,
+) {
+  require identical(one.fish, other.fish), identical(one.body, other.body)
+  require one.ticks == other.ticks, one.routes == other.routes
+  require station.looks_the_same(one.station, other.station)
+  claim next_keys(one, may_go_under) == next_keys(other, may_go_under)
+}
+
 fn plan(known: Climb, may_go_under: Bool) -> Keys {
   if known.level() == ladder.pool_count { return [:steer(:upstream)] }
   is_at_foot = ladder.along_pool(known.fish.position.x) < foot_of_pool

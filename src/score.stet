@@ -40,7 +40,13 @@ pub fn fat_by_pool(fish_body: body.Body) -> List<Size> {
   claim result.size == pool_count and result.sum() + fish_body.fat == body.full_fat
 
   var fats: List<Size> = List.filled(pool_count, 0)
-  for expense, fat in fish_body.burned { fats[expense.pool] += fat }
+  (expenses, amounts) = (fish_body.burned.keys(), fish_body.burned.values())
+  for at, fat in amounts {
+    invariant fats.size == pool_count and fats.sum() == amounts[..at].sum()
+
+    fats[expenses[at].pool] += fat
+  }
+
   fats
 }
 
