@@ -101,13 +101,14 @@ fn key_in(event: Event) -> Key? {
 // Q is next to the steering keys, so during a run it only pauses. Space leaps, so it doesn't
 // dismiss the report.
 fn handle_key(edit app: App, key: Key) {
+  spec picks_ladder = key == :char('l') and old app.screen is :title | :report
+
   // No key moves a run on, and none that's pressed during play throws it away.
   claim climb.is_same_moment(old app.climb, app.climb)
-    or (old app.screen is not :playing
+    or ((picks_ladder or old app.screen is :paused | :report)
       and identical(app.climb, climb.Climb.new(app.climb.ladder(), app.seed)))
 
   // L changes the ladder on the title and closing screens, and nothing else does.
-  spec picks_ladder = key == :char('l') and old app.screen is :title | :report
   claim if picks_ladder {
     1 <= app.climb.ladder().number <= 999_999
       and app.climb.ladder().number != (old app.climb).ladder().number
