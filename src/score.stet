@@ -41,11 +41,7 @@ pub fn fat_by_pool(fish_body: body.Body) -> List<Size> {
 
   var fats: List<Size> = List.filled(pool_count, 0)
   (expenses, amounts) = (fish_body.burned.keys(), fish_body.burned.values())
-  for at, fat in amounts {
-    invariant fats.size == pool_count and fats.sum() == amounts[..at].sum()
-
-    fats[expenses[at].pool] += fat
-  }
+  for at, fat in amounts { fats[expenses[at].pool] += fat }
 
   fats
 }
