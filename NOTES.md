@@ -67,6 +67,8 @@ None.
   passed, at some flow. At least three walls can't be leaped in calm water, and have a jet of 0.9 m/s
   or less. At least three, including the first, are 60 cm, can be leaped in calm water, and have a
   jet of 1.5 m/s or more.
+- On those ladders, every 60 cm wall can be leaped in calm water, and no higher one can. A ladder's
+  pools must never change, since scores are compared by its number.
 - L picks a different ladder at random, from 1 to 999,999. On the title screen it keeps the seed and
   waits. On the closing screen it starts a run with a new seed. During a run or a pause it does
   nothing. Enter and R keep the ladder. The title, pause and closing screens show both numbers.

@@ -2,11 +2,13 @@
 
 A game for the terminal. Swim a salmon up eight pools and past a dam, resting in slack water and
 timing her sprints to the power station's surges. The fat that she has left a meter into the lake
-becomes eggs, and a map shows where the rest went. A run takes two or three minutes.
+becomes eggs, and a map shows where the rest went. Each ladder has a par to beat. A run takes two or
+three minutes.
 
     stet build
     tmp/main
-    tmp/main --seed 7    # the same turbine schedule every time
+    tmp/main --seed 7       # the same turbine schedule every time
+    tmp/main --ladder 12    # other pools. Ladder 0 is the original, and the default
 
 It needs 80 columns and 24 rows, and draws twice as large from 128 by 44. On a screen that's too
 small it pauses, and takes only Q and Ctrl-C.
@@ -18,6 +20,8 @@ small it pauses, and takes only Q and Ctrl-C.
 | F | Sprint ahead. Press it again to keep going |
 | G | Hide or show the leap guide |
 | P, Esc or Q | Pause, and show the help. From there, Enter goes on, R starts over and Q quits |
+| L | On the title or closing screen, pick another ladder at random |
+| Tab | On the closing screen, switch between the map and the scorecard |
 
 There are two ways past each wall. **To go over,** start about four rows down and just short of the
 green upwelling, and leap when the guide turns to `●●●`. The high walls need a surge. **To go
@@ -28,14 +32,20 @@ on a wall or the surface saves nothing, since she still pays for the water that 
 The leap guide shows from the middle of a pool to 60 cm short of the wall, and not during a sprint
 or a leap. A few leaps from further back, or out of a sprint, clear the wall without it.
 
+**Par** is what a careful fish lays on the same ladder with the same seed, using your keys and
+seeing only the notices that you see. She rests at the foot of each pool until her sprint is full.
+Then she leaps if the water allows it, goes under if the jet is gentle and no full surge is
+announced, and otherwise waits. She averages about 3,700 eggs. To beat her, rest less. The scorecard
+says what each pool cost each of you, and marks where you lost most.
+
 ## What's proved
 A run moves in ticks of a twentieth of a second. These hold for every tick and every key of every
-run, unless it panics.
+run, on every ladder, unless it panics.
 
 | | Proved | Only tested |
 |-|-|-|
 | Time | Each beat of the timer is one tick at most, and there are none during a pause. Short of starting over, no key by itself changes her fat, her strength, her place or the station | That the clock does run |
-| Small screens | Under 80 by 24, the game pauses, and no key changes the run or which screen is up | That the game is told the terminal's true size, and that Q and Ctrl-C quit and no other key does |
+| Small screens | Under 80 by 24, the game pauses, and no key changes the run, the ladder or which screen is up | That the game is told the terminal's true size, and that Q and Ctrl-C quit and no other key does |
 | Fat | It never rises. A tick in the water costs by her speed, and faster never costs less. A tick in the air costs the same as keeping still in still water | What the cost of living is |
 | Swimming | Wherever she is in the water, her speed is the faster of how hard she swims and how fast the water goes past her, rounded down to 2 cm/s. So she never pays for less than that water, whatever she leans on. In open water she moves by the velocity that she pays for plus the current, so to hold still she has to match the current | What each key makes her do, how she moves along concrete or the surface, and the speed on the gauge |
 | Strength | It comes back whenever her speed in the water is 0.3 m/s or less, and at no other time, so never while faster water goes past her. It falls just when her speed is more than she can keep up. With none left, a sprint or the run-up to a leap ends, and no key starts one. In the water, any strength is enough to start one | Which speed tires her, how fast a sprint goes, and that she loses that speed after it |
@@ -44,16 +54,22 @@ run, unless it panics.
 | Notices | The turbines change only when a five-second notice runs out, and as that notice said. The flow only moves toward what the running turbines call for, and has settled before the next notice | The three flows, how often they come round, and the notice on the screen |
 | The map | The fat that's left and the fat that's recorded add up to what she started with. Each tick's fat is recorded for the pool that she's in, or for the last one in the lake. It goes under "Sprinting" just if she's sprinting or slowing from a sprint, under "Leaping" just if she's leaping or slowing from a leap, and otherwise under "Resting" just if she's slow enough to rest. The percentages add up to 100, and what burned more never gets a smaller one | Which square it's put down to, whether the rest is "Swimming" or "Holding still", that each percentage is within a point of the truth, and the map and account on the screen |
 | Eggs | She lays some just if she gets a meter into the lake with fat left, in proportion to her fat. Of two finished runs, the one with more fat never lays fewer | The number on the screen |
-| Concrete | She's never inside a wall or the floor, or past the closed end | That she's never fast enough to pass through a wall in one tick, the heights of the pools, and the slope of the floor |
+| Concrete | She's never inside a wall or the floor, or past the closed end. Each pool is a wall's height above the one before | That she's never fast enough to pass through a wall in one tick, and the slope of the floor |
 | Currents | At any flow, both top corners of each pool are slack enough to rest in, and its jet fills its opening | The upwellings, the eddies and how a jet spreads |
-| Seeds | A seed always starts the same run, including after R | That `--seed` and R pass on the right one |
+| Seeds | A ladder and a seed always start the same run, including after R, and the seed alone decides how the station starts | That `--ladder`, `--seed`, R, Enter and L pass on the right ones |
+| Ladders | Every ladder but 0 has eight differently named pools. At least three, including the first, have a 60 cm wall and a jet of 1.5 m/s or more, and at least three have a higher wall and a jet of 0.9 m/s or less. L on the title or closing screen picks a different one from 1 to 999,999, and no other key changes the ladder | That the low walls can be leaped in calm water and the high ones can't, that every wall can be leaped and every opening passed, and that ladder 0 plays as it always has |
+| Par | A finished run's par follows from its ladder and seed alone. Whenever she chooses her next keys, two runs that differ only in what hasn't been announced get the same ones | That her keys lay her eggs when they're typed in, that she always reaches the lake, her averages, how long she takes to work out, and the words on the screen |
+| The scorecard | For a finished run, mine or par's, the pools' costs add up to 5,000 less the eggs that were laid. Each is the fat that's counted for that pool, rounded up or down, and is missing just if there's none. Of the differences, the first of the greatest is picked, and none is without a loss. The closing screen opens on the map | That each pool is given its own fat, the differences, and the rows and the mark on the screen |
 
 ## What else is only tested
 All that's drawn. The gauges and the notices are compared with the run at every tick, and every
 square, share and bar of the report with what was recorded. The help's advice on fat and strength is
-tried in every pool. A test pilot shows that the ladder can be climbed by leaps, by the openings and
-by mixes of the two, on generated turbine schedules. That isn't proved for every schedule.
+tried in every pool. A test pilot shows that generated ladders can be climbed by leaps, by the
+openings and by mixes of the two, on generated turbine schedules. It also leaps every combination of
+wall, upwelling and eddy that can be drawn, and swims through every jet. That every ladder can be
+climbed on every schedule, by the pilot or by par, isn't proved.
 
 ## What's checked at run time
-Arithmetic and indexes that aren't proved safe, that she starts in the water, and that the amounts
-behind the report's percentages add up to all of her fat.
+Arithmetic and indexes that aren't proved safe, that she starts in the water, that each pool's wall,
+jet, eddy and upwelling are within their ranges, and that the amounts behind the report's
+percentages add up to all of her fat.
