@@ -72,19 +72,23 @@ pub proof fn she_knows_of_no_change_before_its_notice(
 
 fn plan(known: Climb, may_go_under: Bool) -> Keys {
   if known.level() == ladder.pool_count { return [:steer(:upstream)] }
-  is_at_foot = ladder.along_pool(known.fish.position.x) < foot_of_pool
-  if is_at_foot and known.body.strength < body.full_strength { return rest(known) }
+  if is_at_foot(known) and known.body.strength < body.full_strength { return rest(known) }
   if go_over(known) is some(leap) { return leap }
   is_surge_coming = known.station.notice()?.turbines == 2
   if may_go_under and not is_surge_coming and go_under(known) is some(dive) { return dive }
   rest(known)
 }
 
-// She keeps still in slack water, and otherwise makes for the nearer corner.
+fn is_at_foot(run: Climb) -> Bool { ladder.along_pool(run.fish.position.x) < foot_of_pool }
+
+// She waits only at the foot of a pool, since slack water further up may leave no room to line up
+// a leap. The surface run carries her back there.
 fn rest(known: Climb) -> Keys {
-  if known.current().length() <= body.resting_speed { return List.filled(glance_ticks, none) }
-  is_near_wall = ladder.along_pool(known.fish.position.x) > ladder.wall_face / 2
-  corner = spot(known, if is_near_wall { 300 } else { ladder.wall_face - 600 }, 600)
+  if is_at_foot(known) and known.current().length() <= body.resting_speed {
+    return List.filled(glance_ticks, none)
+  }
+
+  corner = spot(known, ladder.wall_face - 600, 300)
   var attempt = Attempt { run: known }
   for _ in 0..glance_ticks / 2 { attempt.press(stroke_toward(attempt.run, corner)) }
   attempt.keys

@@ -54,7 +54,7 @@ test "she climbs a ladder that has eight of any of the hardest pools" (seed: u32
   expect_easy_finish(play(Ladder.new(1, List.filled(8, pool)), seed))
 }
 
-test "she finds her way on from wherever a flailing fish has got to" (number: u32, seed: u32) {
+fn take_over_from_flailing(number: u32, seed: u32) -> Climb {
   var run = Climb.new(ladders.numbered(number), seed), rng = random.new(seed)
   for _ in 0..rng.below(400) {
     pilot.flail(edit run, edit rng)
@@ -65,7 +65,17 @@ test "she finds her way on from wherever a flailing fish has got to" (number: u3
     for key in next_keys(run, may_go_under: true) { press(edit run, key) }
   }
 
-  expect run.ending() == :reached_lake
+  run
+}
+
+test "she finds her way on from wherever a flailing fish has got to" (number: u32, seed: u32) {
+  expect take_over_from_flailing(number, seed).ending() == :reached_lake
+}
+
+// This leaves her in slack water just short of the upwelling, where she once waited until she
+// starved.
+test "she doesn't wait where there's no room to line up a leap" {
+  expect take_over_from_flailing(16, 1282).ending() == :reached_lake
 }
 
 // The first tick before which a player could tell these seeds apart.
@@ -87,4 +97,20 @@ test "she presses the same keys with two seeds, until a notice tells them apart"
   (one, other) = (Int(seed), Int(seed) + 1)
   same_for = first_difference(one, other)
   expect keys(on, one).first_items(same_for) == keys(on, other).first_items(same_for)
+}
+
+test "wherever she waits at the foot of a pool, a surge takes her over the hardest walls" {
+  set_time_limit(120s)
+  (wall_height, upwelling) = each((600, 18), (800, 24), (1000, 34))
+  (eddy, upwelling_at) = (each(8, 24, 40), each(1000, 1100, 1200))
+  pool = Pool { title: "", wall_height, jet: 95, eddy, upwelling, upwelling_at }
+  var surge = Climb.new(Ladder.new(1, List.filled(8, pool)), 7)
+  pilot.wait_until(edit surge, now => now.station.flow == 180)
+  for along in 300..foot_of_pool by 170 {
+    for depth in 60..2000 by 70 {
+      var run = surge.as_announced()
+      pilot.swim_to(edit run, pilot.spot(0, ladder.wall_face - along, depth))
+      expect go_over(run) is not none
+    }
+  }
 }
