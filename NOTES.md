@@ -1,7 +1,11 @@
 # Notes
 
 ## Open questions
-None.
+- May Z skip a notice? Its ticket has it run on until her sprint is full, which can take 12.5
+  seconds. That could hide a whole notice, or cut one short, and the flow would change without the
+  five seconds' warning of rule 5. The ticket doesn't mention that rule, so the rule stands: Z stops
+  when a notice goes up, and does nothing while one is up. The price is that a notice is up about
+  half of the time, and that part of a rest still has to be watched.
 
 ## Rules that must always hold
 1. My fat only falls. Nothing that I do in a run brings any back.
@@ -20,6 +24,8 @@ None.
     those eggs. Nothing that I do changes it. She presses one key a tick at most, knows of no flow
     change before its notice, and always reaches the lake.
 11. The scorecard accounts for every egg, mine and par's.
+12. Skipping never gains or loses me an egg. Any run in which I use Z is one that I could have played
+    without it, by waiting.
 
 ## Other rules
 - In the water, her speed is the faster of how hard she swims and how fast the water goes past her,
@@ -55,6 +61,9 @@ None.
 - When she isn't sprinting, leaping or slowing, she's "Resting" if she's slow enough to rest, and
   otherwise "Swimming" during a stroke and "Holding still" between strokes. The air counts as
   "Leaping".
+- While the gauge says "Resting", her sprint isn't full and no notice is up, Z moves the run on at
+  once to the first tick when one of those is no longer so, or the run ends. The next tick comes a
+  whole tick's time later. At any other time Z does nothing, then or later.
 - Alt and any key counts as Esc, since a terminal sends the same for Esc and a quick second key.
 - The leap guide shows from the middle of a pool to 60 cm short of the wall, and not during a sprint
   or a leap. It does show while she's slowing. A few leaps clear the wall without it.
