@@ -1,4 +1,5 @@
 // What the program holds besides the run itself. This module knows nothing about keys.
+import ./body
 import ./climb { Climb, Command }
 import ./ladder { Ladder }
 import ./par
@@ -25,8 +26,10 @@ pub type App {
   // The closing screen always opens on the map.
   claim if @shows_scorecard { @screen is :report }
 
-  // Short of starting over, only the clock moves a run on.
-  claim every method except [tick, restart, offer] { climb.is_same_moment(old @climb, @climb) }
+  // Short of starting over, only the clock or a skip moves a run on.
+  claim every method except [tick, skip_rest, move_on, restart, offer] {
+    climb.is_same_moment(old @climb, @climb)
+  }
 
 pub fn App.new(ladder: Ladder, seed: u32) -> App {
   claim result.seed == seed and identical(result.climb, Climb.new(ladder, seed))
@@ -78,7 +81,25 @@ pub fn App.tick(edit self) {
     if old @screen is :playing { a_tick_later(old @climb) } else { old @climb },
   )
 
-  if @screen is not :playing { return }
+  if @screen is :playing { @move_on() }
+}
+
+// A notice is never skipped, since the player is owed all five seconds of it.
+fn App.can_skip(self) -> Bool {
+  @screen is :playing
+    and @climb.activity() is :resting
+    and @climb.body.strength < body.full_strength
+    and @climb.station.notice() is none
+}
+
+// Runs the ticks that the player would otherwise wait for.
+pub fn App.skip_rest(edit self) {
+  while @can_skip() { @move_on() }
+}
+
+fn App.move_on(edit self) {
+  proved require @screen is :playing
+
   @climb.tick()
   if @climb.ending() is not none {
     (@screen, @par) = (:report, par.play(@climb.ladder(), @seed))

@@ -458,3 +458,14 @@ test "the same keys go just as far as they always have on the original ladder" {
 
   expect (climb.ticks, climb.fish.position) == by_flailing
 }
+
+// The same run, but with all of her fat burned where she is, apart from `fat`.
+pub fn with_fat(climb: Climb, fat: Size) -> Climb {
+  var lean = copy climb
+  expense = expense_at(climb.ladder(), climb.fish.position, :holding)
+  while lean.body.fat > fat {
+    lean.body.exert(if (lean.body.fat - fat) % 10 == 0 { none } else { 16 }, expense)
+  }
+
+  lean
+}

@@ -102,9 +102,11 @@ fn key_in(event: Event) -> Key? {
 // dismiss the report.
 fn handle_key(edit app: App, key: Key) {
   spec picks_ladder = key == :char('l') and old app.screen is :title | :report
+  spec skips = key == :char('z') and old app.screen is :playing
 
-  // No key moves a run on, and none that's pressed during play throws it away.
+  // No key but Z moves a run on, and none that's pressed during play throws it away.
   claim climb.is_same_moment(old app.climb, app.climb)
+    or skips
     or ((picks_ladder or old app.screen is :paused | :report)
       and identical(app.climb, climb.Climb.new(app.climb.ladder(), app.seed)))
 
@@ -119,6 +121,7 @@ fn handle_key(edit app: App, key: Key) {
   match (app.screen, key) {
     (:playing, :char('p') | :char('q') | :escape) => app.pause()
     (:playing, :char('g')) => app.toggle_guide()
+    (:playing, :char('z')) => app.skip_rest()
     (:playing, _) => if command_for(key) is some(command) { app.obey(command) }
     (_, :char('q')) => ui.quit()
     (:title | :paused, :enter | :char(' ') | :char('p')) => app.resume()

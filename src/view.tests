@@ -135,7 +135,7 @@ const arrows: List<Text> = ["\x1b[A", "\x1b[B", "\x1b[C", "\x1b[D", "\x1bOA", "\
 
 test "a key that pauses does so whichever key comes just before or after it" {
   pause = each("p", "q", "\x1b")
-  other = each(arrows + "wasdfgWASDFGx".char_list().map(char => "{char}"))
+  other = each(arrows + "wasdfgzWASDFGZx".char_list().map(char => "{char}"))
   var player = Player.new()
   player.wait(1)
   player.press(each("{pause}{other}", "{other}{pause}"))
@@ -300,7 +300,7 @@ test "the report survives Enter and R on a screen that's too small, and Q still 
 }
 
 const keys_but_q: List<Text> =
-  arrows + "\r \x1bprglfwasdPRGLx\t".char_list().map(char => "{char}") + ["\x1bq", "\x1br"]
+  arrows + "\r \x1bprglfwasdzPRGLZx\t".char_list().map(char => "{char}") + ["\x1bq", "\x1br"]
 
 // The keys may arrive along with the resize, before the game has drawn anything at that size.
 test "no keys on a screen that's too small change anything, then or later" (seed: Int) {
@@ -535,4 +535,172 @@ test "the closing screen's other keys work on the scorecard too" {
   expect player.numbers() == numbers and player.screen().contains("Where her fat went")
   player.press("\tq")
   expect player.session.has_quit()
+}
+
+// The tick, her eggs, and the word on the gauge with her speed.
+fn Player.reading(edit self) -> (Int, Text, Text) {
+  screen = @screen()
+  words = screen.lines()[22].words().list()
+  (@app.climb.ticks, "{words[2]}", words[6..words.size - 2].join(" "))
+}
+
+// Sprints, swims back to the slack corner, and waits until tick 50.
+fn Player.tired() -> Player {
+  var player = Player.on(0, 6)
+  player.press("\rf")
+  for tick in 0..50 {
+    if 8 <= tick <= 39 { player.press("a") }
+    player.wait(1)
+  }
+
+  player
+}
+
+fn Player.fat_spent_resting(self, pool: Int) -> Int {
+  @app.climb.body.burned
+    .map((expense, fat) => if expense.pool == pool and expense.activity is :resting {
+      fat
+    } else {
+      0
+    })
+    .sum()
+}
+
+// A station can't be compared whole, so this goes by what it shows.
+fn expect_same_game(one: App, other: App) {
+  (run, other_run) = (one.climb, other.climb)
+  expect one.screen == other.screen and one.seed == other.seed and one.camera == other.camera
+  expect run.ticks == other_run.ticks and run.routes == other_run.routes
+  expect run.fish == other_run.fish and run.body == other_run.body
+  expect gauges.station_row(run.station, 0) == gauges.station_row(other_run.station, 0)
+}
+
+// Presses Z, which has to leave the game just as it is.
+fn Player.expect_no_skip(edit self) {
+  (before, screen) = (copy @app, @screen())
+  @press("z")
+  expect_same_game(@app, before)
+  expect @screen() == screen
+}
+
+test "Z skips to a full sprint, and she pays for every tick" {
+  var player = Player.tired()
+  expect player.reading() == (50, "4,885", "Resting") and player.screen().contains("0:02")
+  (fat, rested) = (player.app.climb.body.fat, player.fat_spent_resting(0))
+  player.press(each("z", "Z"))
+  expect player.reading() == (117, "4,859", "Resting") and player.screen().contains("0:05")
+  expect player.app.climb.body.strength == 1000 and player.app.climb.body.fat == fat - 670
+  expect player.fat_spent_resting(0) == rested + 670 and player.screen().contains("Tailrace")
+
+  player.expect_no_skip()
+  player.wait(1)
+  expect player.app.climb.ticks == 118
+}
+
+test "Z does nothing before the first tick, when her sprint is full" {
+  var player = Player.on(0, 6)
+  player.press("\r")
+  player.expect_no_skip()
+}
+
+test "Z does nothing unless she's resting, and isn't remembered" {
+  var player = Player.on(0, 6)
+  player.press("\rf")
+  for tick in 0..50 {
+    if tick is 8 | 10 | 20 {
+      expect player.reading().2 == match tick {
+        8 => "Sprinting"
+        10 => "Slowing"
+        else => "Swimming"
+      }
+
+      player.expect_no_skip()
+    }
+
+    if 8 <= tick <= 39 { player.press("a") }
+    player.wait(1)
+  }
+
+  expect player.reading() == (50, "4,885", "Resting")
+  expect_same_game(player.app, Player.tired().app)
+  player.wait(1)
+  expect player.app.climb.ticks == 51
+}
+
+test "Z stops when a stroke ends in an eddy" {
+  var player = Player.on(1, 6)
+  player.press("\rf")
+  player.wait(10)
+  player.play(List.filled(10, some(Command.steer(:upstream))))
+  expect player.reading() == (20, "4,871", "Resting")
+  player.press("z")
+  expect player.reading() == (28, "4,867", "Holding still")
+  expect player.app.climb.body.strength < 1000
+}
+
+test "par's keys, with one of her rests skipped, are still level with par" {
+  set_time_limit(120s)
+  keys = par.keys(ladders.numbered(12), 7)
+  var player = Player.on(12, 7), patient = Player.on(12, 7)
+  patient.press("\r")
+  patient.play(keys)
+
+  player.press("\r")
+  player.play(copy keys[..270])
+  expect player.reading() == (270, "4,763", "Resting") and player.screen().contains("Mink Hole")
+  player.press("z")
+  expect player.reading() == (306, "4,748", "Resting")
+  player.play(copy keys[306..])
+  expect player.screen().contains("with 3,698 of her")
+    and player.screen().contains("level with par")
+  expect player.screen() == patient.screen()
+  player.press("\t")
+  patient.press("\t")
+  expect player.scorecard().size == 8 and player.screen() == patient.screen()
+}
+
+test "the closing screen comes up if her fat runs out during a skip" {
+  var player = Player.tired()
+  player.app = app.with_climb(player.app, climb.with_fat(player.app.climb, 100))
+  expect player.app.climb.body.fat == 100 and player.reading() == (50, "4", "Resting")
+  player.press("z")
+  expect player.screen().contains("ran out after 0:03") and player.app.climb.ticks == 60
+  player.expect_no_skip()
+}
+
+test "Z does nothing on the title, pause and closing screens" {
+  var player = Player.at(each(Screen.title, Screen.paused, Screen.report))
+  player.expect_no_skip()
+}
+
+test "Z during a pause, or on a screen that's too small, isn't kept for when the run goes on" {
+  var player = Player.tired()
+  if each(true, false) { player.press("p") } else { player.session.resize((60, 20)) }
+  player.press("z")
+  player.resize((80, 24))
+  player.press("\r")
+  expect player.reading() == (50, "4,885", "Resting")
+  player.wait(1)
+  expect player.app.climb.ticks == 51
+}
+
+// With seed 6, the first notice goes up at tick 136 and comes true at tick 236.
+test "Z stops when a notice goes up, and works again once it has come true" {
+  var player = Player.on(0, 6)
+  player.press("\r")
+  player.play(List.filled(24, some(Command.burst(:sprint))))
+  player.play(List.filled(96, some(Command.steer(:downstream))))
+  player.wait(10)
+  expect player.reading().0 == 130 and player.reading().2 == "Resting"
+  player.press("zz")
+  expect player.app.climb.ticks == 136 and player.screen().contains("SURGE to 180% in 5 s")
+  for tick in 136..236 {
+    expect player.reading().0 == tick and player.reading().2 == "Resting"
+    expect player.app.climb.body.strength < 1000
+    player.expect_no_skip()
+    player.wait(1)
+  }
+
+  player.press("z")
+  expect player.app.climb.ticks == 307 and player.screen().contains("EASING to 100% in 5 s")
 }
