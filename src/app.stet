@@ -16,6 +16,7 @@ pub type App {
   pub readonly shows_guide: Bool = true,
   pub readonly par: Climb? = none,
   pub readonly shows_scorecard: Bool = false,
+  pub readonly skipped_to: Size = 0,  // the tick at which the last skip ended
 }
   claim (@screen is :report) == (@climb.ending() is not none)
 
@@ -94,7 +95,10 @@ fn App.can_skip(self) -> Bool {
 
 // Runs the ticks that the player would otherwise wait for.
 pub fn App.skip_rest(edit self) {
-  while @can_skip() { @move_on() }
+  while @can_skip() {
+    @move_on()
+    @skipped_to = @climb.ticks
+  }
 }
 
 fn App.move_on(edit self) {

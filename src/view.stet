@@ -164,7 +164,8 @@ fn show_screen(edit app: App) {
       ])
     }
     :playing => {
-      if ui.every("tick", tick_time) { app.tick() }
+      // A skip starts a new timer, so that the tick it ends on is shown for as long as any other.
+      if ui.every("tick after {app.skipped_to}", tick_time) { app.tick() }
       line(gauges.place_row(app.climb))
       line(gauges.station_row(app.climb.station, app.climb.ticks))
       ui.canvas((edit frame) => scene.draw(edit frame, app.climb, app.camera, app.shows_guide))

@@ -684,14 +684,19 @@ test "Z during a pause, or on a screen that's too small, isn't kept for when the
   expect player.app.climb.ticks == 51
 }
 
-// With seed 6, the first notice goes up at tick 136 and comes true at tick 236.
-test "Z stops when a notice goes up, and works again once it has come true" {
+// Uses up her sprint, and swims back to the slack corner. The first notice is six ticks away.
+fn Player.spent() -> Player {
   var player = Player.on(0, 6)
   player.press("\r")
   player.play(List.filled(24, some(Command.burst(:sprint))))
   player.play(List.filled(96, some(Command.steer(:downstream))))
   player.wait(10)
   expect player.reading().0 == 130 and player.reading().2 == "Resting"
+  player
+}
+
+test "Z stops when a notice goes up, and works again once it has come true" {
+  var player = Player.spent()
   player.press("zz")
   expect player.app.climb.ticks == 136 and player.screen().contains("SURGE to 180% in 5 s")
   for tick in 136..236 {
@@ -703,4 +708,19 @@ test "Z stops when a notice goes up, and works again once it has come true" {
 
   player.press("z")
   expect player.app.climb.ticks == 307 and player.screen().contains("EASING to 100% in 5 s")
+}
+
+test "a notice that stops a skip is up for five whole seconds, however late in a tick Z came" {
+  var player = Player.spent(), shown_for = 0ms
+  player.session.advance(each(0ms, 10ms, 40ms))
+  player.press("z")
+  while player.app.climb.station.turbines == 0 {
+    expect player.screen().contains("SURGE")
+    player.press("z")  // A key that's held down mustn't hold up the clock, either.
+    player.session.advance(10ms)
+    shown_for += 10ms
+    _ = player.screen()
+  }
+
+  expect shown_for == 5s
 }
