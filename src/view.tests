@@ -724,3 +724,57 @@ test "a notice that stops a skip is up for five whole seconds, however late in a
 
   expect shown_for == 5s
 }
+
+// Whether Z has anything to skip, going by the words on the gauges.
+fn is_dull(app: App) -> Bool {
+  (body_row, station_row) =
+    (words_of(gauges.body_row(app.climb)), words_of(gauges.station_row(app.climb.station, 0)))
+  app.screen is :playing
+    and body_row.contains("Resting")
+    and app.climb.body.strength < 1000
+    and not station_row.contains("SURGE")
+    and not station_row.contains("EASING")
+}
+
+// She starts from anywhere along par's run, so that Z is tried in every pool and at every flow.
+test "a run with Z is the same as one that waits instead, and no notice is cut short" (
+  number: u32,
+  seed: u32,
+) {
+  var player = Player.on(number, seed), rng = random.new(seed), warned_for = 0
+  player.press("\r")
+  var patient = copy player.app
+  planned = par.keys(ladders.numbered(number), seed)
+  handover = rng.below(planned.size)
+  for step in 0..handover + 400 {
+    key = if step < handover {
+      planned[step]
+    } else if rng.chance(0.1) {
+      command_for(:char("waasdf ".char_list()[rng.below(7)]))
+    } else {
+      none
+    }
+
+    if key is some(command) {
+      player.app.obey(command)
+      patient.obey(command)
+    }
+
+    turbines = player.app.climb.station.turbines
+    if step >= handover and rng.chance(0.1) {
+      player.press("z")
+      while is_dull(patient) { patient.tick() }
+      expect_same_game(player.app, patient)
+    }
+
+    if player.app.climb.station.notice() is not none { warned_for += 1 }
+    player.app.tick()
+    patient.tick()
+    if player.app.climb.station.turbines != turbines {
+      expect tick_time * warned_for == 5s
+      warned_for = 0
+    }
+  }
+
+  expect_same_game(player.app, patient)
+}
