@@ -19,6 +19,7 @@ const advice: List<(Text, Text)> = [
   ("Arrows, WASD", "Swim. Let go, and she holds still against the current."),
   ("Space", "Leap. Start deep, and break the surface in the upwelling."),
   ("F", "Sprint ahead, as through the opening. Press again for more."),
+  ("Z", "Skip a rest. It never skips a warning from the station."),
   ("G", "Hide the guide, which turns to ●●● when a leap would clear."),
 ]
 
@@ -52,5 +53,5 @@ pub fn draw(edit frame: Frame) {
     frame.put_row(0, 10 + row, [run(keys.pad_end(14), strong), run(effect)])
   }
 
-  for row, line in rules { frame.put(0, 15 + row, line, Style {}) }
+  for row, line in rules { frame.put(0, 16 + row, line, Style {}) }
 }

@@ -174,7 +174,8 @@ fn show_screen(edit app: App) {
         ("←↑↓→", "swim"),
         ("Space", "leap"),
         ("F", "sprint"),
-        ("G", "leap guide"),
+        ("Z", "skip rest"),
+        ("G", "guide"),
         ("P", "pause and help"),
       ])
     }

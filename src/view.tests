@@ -778,3 +778,24 @@ test "a run with Z is the same as one that waits instead, and no notice is cut s
 
   expect_same_game(player.app, patient)
 }
+
+test "the row of keys and the help tell of Z, and show whole at 80 by 24" {
+  expect Player.at(:playing).screen().lines()[23].trim()
+    == "←↑↓→ swim   Space leap   F sprint   Z skip rest   G guide   P pause and help"
+
+  var player = Player.at(each(Screen.title, Screen.paused))
+  screen = player.screen()
+  for words in [
+    "UP THE FISH LADDER",
+    "Arrows, WASD  Swim.",
+    "Space         Leap.",
+    "F             Sprint ahead",
+    "Z             Skip a rest. It never skips a warning from the station.",
+    "G             Hide the guide, which turns to ●●● when a leap would clear.",
+    "She pays for speed through the water",
+    "five seconds' warning of every change.",
+    "Q quit",
+  ] {
+    expect screen.contains(words)
+  }
+}
