@@ -93,9 +93,45 @@ fn App.can_skip(self) -> Bool {
     and @climb.station.notice() is none
 }
 
+// The run after this many ticks in which nothing is pressed.
+spec fn after_waiting(start: Climb, ticks: Int) -> Climb {
+  if ticks <= 0 { start } else { a_tick_later(after_waiting(start, ticks - 1)) }
+}
+
+pub spec fn is_reached_by_waiting(before: Climb, after: Climb) -> Bool {
+  after.ticks >= before.ticks
+    and identical(after, after_waiting(before, after.ticks - before.ticks))
+}
+
+spec fn is_quiet_rest(run: Climb) -> Bool {
+  run.ending() is none
+    and run.activity() is :resting
+    and run.body.strength < 1000
+    and run.station.notice() is none
+}
+
 // Runs the ticks that the player would otherwise wait for.
 pub fn App.skip_rest(edit self) {
+  // It never gains or loses an egg, since waiting would have led to the very same run.
+  claim is_reached_by_waiting(old @climb, @climb)
+
+  // It stops on the first tick that isn't a quiet rest, and does nothing except during play.
+  claim if old @screen is :playing { not is_quiet_rest(@climb) } else { identical(self, old self) }
+  claim every waited in 0..@climb.ticks - old @climb.ticks {
+    is_quiet_rest(after_waiting(old @climb, waited))
+  }
+
+  // The player misses no change of the turbines, and no part of a notice.
+  claim @climb.station.turbines == old @climb.station.turbines
+  claim if (old @climb.station).notice() is none {
+    @climb.station.notice() is none or @climb.station.notice()?.ticks_left == 100
+  } else {
+    identical(self, old self)
+  }
+
   while @can_skip() {
+    invariant is_reached_by_waiting(old @climb, @climb)
+
     @move_on()
     @skipped_to = @climb.ticks
   }

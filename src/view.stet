@@ -1,7 +1,7 @@
 // What the screen shows, and what each key does.
 import extra/term_ui as ui
 import extra/tui { Event, Frame, Key, Run }
-import ./app { App }
+import ./app { App, is_reached_by_waiting }
 import ./climb { Command }
 import ./gauges
 import ./help
@@ -45,6 +45,9 @@ pub fn show(edit app: App) {
   // Each beat of the timer is one tick at most, so a notice is never cut short.
   claim App.tick.calls.size <= 1
   claim before App.tick(_) { ui.every(_, 50ms) returned true }
+
+  // Only the player skips.
+  claim before App.skip_rest(_) { last key_in(_) returned some(:char('z')) }
 
   ui.with_size((columns, rows) => show_at_size(edit app, columns, rows))
 }
@@ -104,9 +107,10 @@ fn handle_key(edit app: App, key: Key) {
   spec picks_ladder = key == :char('l') and old app.screen is :title | :report
   spec skips = key == :char('z') and old app.screen is :playing
 
-  // No key but Z moves a run on, and none that's pressed during play throws it away.
+  // No key moves a run on but Z, which only waits, and none that's pressed during play throws it
+  // away.
   claim climb.is_same_moment(old app.climb, app.climb)
-    or skips
+    or (skips and is_reached_by_waiting(old app.climb, app.climb))
     or ((picks_ladder or old app.screen is :paused | :report)
       and identical(app.climb, climb.Climb.new(app.climb.ladder(), app.seed)))
 
