@@ -18,6 +18,7 @@ small it pauses, and takes only Q and Ctrl-C.
 | Arrows or WASD | Swim a stroke. Between strokes she holds still against the current |
 | Space | Leap |
 | F | Sprint ahead. Press it again to keep going |
+| Z | Skip a rest, until her sprint is full |
 | G | Hide or show the leap guide |
 | P, Esc or Q | Pause, and show the help. From there, Enter goes on, R starts over and Q quits |
 | L | On the title or closing screen, pick another ladder at random |
@@ -32,6 +33,10 @@ on a wall or the surface saves nothing, since she still pays for the water that 
 The leap guide shows from the middle of a pool to 60 cm short of the wall, and not during a sprint
 or a leap. A few leaps from further back, or out of a sprint, clear the wall without it.
 
+**Z** saves your time, and none of hers. While the gauge says "Resting", it moves the run on to when
+her sprint is full or she stops resting, just as if you'd waited. It never skips a warning from the
+station: it stops when a notice goes up, and does nothing until that has come true.
+
 **Par** is what a careful fish lays on the same ladder with the same seed, using your keys and
 seeing only the notices that you see. She rests at the foot of each pool until her sprint is full.
 Then she leaps if the water allows it, goes under if the jet is gentle and no full surge is
@@ -44,7 +49,8 @@ run, on every ladder, unless it panics.
 
 | | Proved | Only tested |
 |-|-|-|
-| Time | Each beat of the timer is one tick at most, and there are none during a pause. Short of starting over, no key by itself changes her fat, her strength, her place or the station | That the clock does run |
+| Time | Each beat of the timer is one tick at most, and there are none during a pause. Short of starting over, no key but Z by itself changes her fat, her strength, her place or the station | That the clock does run |
+| Skipping | Only Z skips, and only during play. A skip leads to the very same run as waiting that many ticks, so it never gains or loses an egg. It ends on the first tick when her sprint is full, she isn't resting, a notice is up or the run is over. It passes over no change of the turbines, and no tick of a notice | That pressing Z does start a skip, that the gauge says "Resting" just when she is, and that the next tick comes a whole tick's time later |
 | Small screens | Under 80 by 24, the game pauses, and no key changes the run, the ladder or which screen is up | That the game is told the terminal's true size, and that Q and Ctrl-C quit and no other key does |
 | Fat | It never rises. A tick in the water costs by her speed, and faster never costs less. A tick in the air costs the same as keeping still in still water | What the cost of living is |
 | Swimming | Wherever she is in the water, her speed is the faster of how hard she swims and how fast the water goes past her, rounded down to 2 cm/s. So she never pays for less than that water, whatever she leans on. In open water she moves by the velocity that she pays for plus the current, so to hold still she has to match the current | What each key makes her do, how she moves along concrete or the surface, and the speed on the gauge |
