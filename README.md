@@ -44,31 +44,35 @@ announced, and otherwise waits. She averages about 3,700 eggs. To beat her, rest
 says what each pool cost each of you, and marks where you lost most.
 
 ## What's proved
-A run moves in ticks of a twentieth of a second. These hold for every tick and every key of every
-run, on every ladder, unless it panics.
+A run moves in ticks of a twentieth of a second. What's proved holds for every tick of every run, on
+every ladder, unless the game panics.
+
+The proofs are about the game's rules, and stop short of the terminal. **Reading which key you
+pressed is only tested, and so is all that's drawn,** including every number and word on the screen.
 
 | | Proved | Only tested |
 |-|-|-|
-| Time | Each beat of the timer is one tick at most, and there are none during a pause. Short of starting over, no key but Z by itself changes her fat, her strength, her place or the station | That the clock does run |
-| Skipping | Only Z skips, and only during play. A skip leads to the very same run as waiting that many ticks, so it never gains or loses an egg. It ends on the first tick when her sprint is full, she isn't resting, a notice is up or the run is over. It passes over no change of the turbines, and no tick of a notice | That pressing Z does start a skip, that the gauge says "Resting" just when she is, and that the next tick comes a whole tick's time later |
-| Small screens | Under 80 by 24, the game pauses, and no key changes the run, the ladder or which screen is up | That the game is told the terminal's true size, and that Q and Ctrl-C quit and no other key does |
-| Fat | It never rises. A tick in the water costs by her speed, and faster never costs less. A tick in the air costs the same as keeping still in still water | What the cost of living is |
-| Swimming | Wherever she is in the water, her speed is the faster of how hard she swims and how fast the water goes past her, rounded down to 2 cm/s. So she never pays for less than that water, whatever she leans on. In open water she moves by the velocity that she pays for plus the current, so to hold still she has to match the current | What each key makes her do, how she moves along concrete or the surface, and the speed on the gauge |
-| Strength | It comes back whenever her speed in the water is 0.3 m/s or less, and at no other time, so never while faster water goes past her. It falls just when her speed is more than she can keep up. With none left, a sprint or the run-up to a leap ends, and no key starts one. In the water, any strength is enough to start one | Which speed tires her, how fast a sprint goes, and that she loses that speed after it |
-| Slowing | She's slowing from when a sprint or a run-up ends in the water, or a leap splashes down, until she's slow enough to rest, comes to the speed that she's aiming for, or starts another. A stroke doesn't cut it short | Which speed a stroke or holding still aims for, and the word on the gauge |
-| Leaps | She takes off with her own velocity plus the current at that place and moment. After that, only gravity changes her flight until she meets concrete or water | Bounces, skids and splashes, and that she's soon back in the water |
-| Notices | The turbines change only when a five-second notice runs out, and as that notice said. The flow only moves toward what the running turbines call for, and has settled before the next notice | The three flows, how often they come round, and the notice on the screen |
-| The map | The fat that's left and the fat that's recorded add up to what she started with. Each tick's fat is recorded for the pool that she's in, or for the last one in the lake. It goes under "Sprinting" just if she's sprinting or slowing from a sprint, under "Leaping" just if she's leaping or slowing from a leap, and otherwise under "Resting" just if she's slow enough to rest. The percentages add up to 100, and what burned more never gets a smaller one | Which square it's put down to, whether the rest is "Swimming" or "Holding still", that each percentage is within a point of the truth, and the map and account on the screen |
-| Eggs | She lays some just if she gets a meter into the lake with fat left, in proportion to her fat. Of two finished runs, the one with more fat never lays fewer | The number on the screen |
+| Time | The timer moves a run on by one tick at a time, and never during a pause. Only a tick changes her fat, her strength, her place or the station, unless you start over | That the timer does run |
+| Skipping | Only Z skips, and only during play. A skip gives the very same run as waiting, so it never gains or loses an egg. It ends on the first tick when her sprint is full, she isn't resting, a notice is up or the run is over. It never skips any of a notice, or a change of the turbines | That Z does start a skip, and that the next tick comes a whole tick's time later |
+| Small screens | Under 80 by 24, the game pauses, and no key changes the run, the ladder or which screen is up | That the game is told the terminal's true size, and that only Q and Ctrl-C quit |
+| Fat | It never rises. A tick in the water costs by her speed, and faster never costs less. A tick in the air costs the same as keeping still in still water | How much keeping still costs |
+| Swimming | Her speed in the water is the faster of how hard she swims and how fast the water goes past her, rounded down to 2 cm/s. So she never pays for less than that water, whatever she leans on. In open water she moves by her own swimming plus the current, so to hold still she has to match the current | What each key makes her do, and how she moves along concrete or the surface |
+| Strength | It comes back when her speed in the water is 0.3 m/s or less, and only then. It falls when she's faster than she can keep up, and only then. With none left, a sprint or the run-up to a leap ends, and no key starts one. In the water, any strength is enough to start one | How fast it comes back and falls, which speed tires her, how fast a sprint goes, and that she loses that speed after it |
+| Slowing | She starts slowing when a sprint or a run-up ends in the water, or a leap splashes down. That lasts until she's slow enough to rest, comes to the speed that she's aiming for, or sprints or leaps again. A stroke doesn't cut it short | Which speed a stroke or holding still aims for |
+| Leaps | She takes off with her own velocity plus the current at that place and moment. After that, only gravity changes her flight until she meets concrete or water | How high she gets, bounces, skids and splashes, and that she's soon back in the water |
+| Notices | The turbines change only when a five-second notice runs out, and as that notice said. The flow only moves toward what the running turbines call for, and has settled before the next notice | The three flows, and how often they come round |
+| The map | All of her fat is either left or recorded. Each tick's fat is recorded for the pool that she's in, and the lake counts as the last pool. Sprints and the slowing after them go under "Sprinting", and leaps and the slowing after them under "Leaping". Any other tick goes under "Resting" if she's slow enough to rest. Nothing else goes under those three | Which square of a pool the fat goes in, and whether the other ticks are "Swimming" or "Holding still" |
+| Percentages | With "Left over", the pools' add up to 100, and so do the activities'. A larger amount of burned fat never gets a smaller percentage | That each pool and each activity is given its own fat, and that each percentage is within a point of the truth |
+| Eggs | She lays eggs if she gets a meter into the lake with fat left, and only then. They're in proportion to that fat. Of two finished runs, the one with more fat never lays fewer | |
 | Concrete | She's never inside a wall or the floor, or past the closed end. Each pool is a wall's height above the one before | That she's never fast enough to pass through a wall in one tick, and the slope of the floor |
 | Currents | At any flow, both top corners of each pool are slack enough to rest in, and its jet fills its opening | The upwellings, the eddies and how a jet spreads |
-| Seeds | A ladder and a seed always start the same run, including after R, and the seed alone decides how the station starts | That `--ladder`, `--seed`, R, Enter and L pass on the right ones |
-| Ladders | Every ladder but 0 has eight differently named pools. At least three, including the first, have a 60 cm wall and a jet of 1.5 m/s or more, and at least three have a higher wall and a jet of 0.9 m/s or less. L on the title or closing screen picks a different one from 1 to 999,999, and no other key changes the ladder | That the low walls can be leaped in calm water and the high ones can't, that every wall can be leaped and every opening passed, and that ladder 0 plays as it always has |
-| Par | A finished run's par follows from its ladder and seed alone. Whenever she chooses her next keys, two runs that differ only in what hasn't been announced get the same ones | That her keys lay her eggs when they're typed in, that she always reaches the lake, her averages, how long she takes to work out, and the words on the screen |
-| The scorecard | For a finished run, mine or par's, the pools' costs add up to 5,000 less the eggs that were laid. Each is the fat that's counted for that pool, rounded up or down, and is missing just if there's none. Of the differences, the first of the greatest is picked, and none is without a loss. The closing screen opens on the map | That each pool is given its own fat, the differences, and the rows and the mark on the screen |
+| Seeds | The same ladder and seed always start the same run, and the seed alone decides how the station starts | That it alone decides the turbines from then on. That R keeps the seed, and that `--ladder`, `--seed`, Enter and L start the right run |
+| Ladders | Every ladder but 0 has eight differently named pools. At least three, including the first, have a 60 cm wall and a calm jet of 1.5 m/s or more. At least three have a higher wall and a calm jet of 0.9 m/s or less. L on the title or closing screen picks a different ladder from 1 to 999,999, and no other key changes the ladder | That on those ladders just the 60 cm walls can be leaped in calm water, that every wall can be leaped and every opening passed, and that ladder 0 plays as it always has |
+| Par | It's worked out from the ladder and the seed alone. When she picks her next keys, a change that hasn't been announced makes no difference | That her keys lay her eggs when they're typed in, that she always reaches the lake, her averages, and how long she takes to work out |
+| The scorecard | For a finished run, yours or par's, the pools' costs add up to 5,000 less the eggs that were laid. Each cost is the fat that's counted for that pool, rounded up or down to whole eggs, and a pool with none has no cost. The pool that's picked for the mark has the greatest loss to par, and is the first on a tie. With no loss, none is picked | That each pool is given its own fat, how each loss is worked out, and that the closing screen opens on the map |
 
-## What else is only tested
-All that's drawn. The gauges and the notices are compared with the run at every tick, and every
+## How it's tested
+The gauges and the notices on the screen are compared with the run at every tick, and every
 square, share and bar of the report with what was recorded. The help's advice on fat and strength is
 tried in every pool. A test pilot shows that generated ladders can be climbed by leaps, by the
 openings and by mixes of the two, on generated turbine schedules. It also leaps every combination of
