@@ -36,3 +36,45 @@ weren't run on it. README.md now says that these jobs aren't proved.
 - Strength comes back a hundred times as fast.
 - Each pool's percentage on the map is given another pool's fat.
 - A run that ends during a skip opens on the scorecard. No test seems to look at that case either.
+
+## 2027-01-09, of 1083807
+**One bug found,** which needs a terminal that stalls. This review looked where the one above didn't.
+
+### Bug: while the terminal takes no output, the run goes on unseen and can't be paused
+- **Input.** Run `tmp/main --ladder 0 --seed 7` at 80 by 24, and press Enter. After one second, stop
+  the terminal's output, as Scroll Lock or a congested link would. Either stop reading the
+  pseudo-terminal, or call `tcflow(fd, TCOOFF)` on it. Press P at 0:03. Let the output through again
+  20 seconds later, and press Enter.
+- **Right answer.** The run goes on from 0:03 at the latest, with at least 4,976 eggs, as it does
+  with no stall. README.md says that P pauses, and rule 5 of NOTES.md says that the flow never
+  changes without five seconds' warning.
+- **What it did.** It went on from 0:22, with about 4,820 eggs. The P had reached the program's input,
+  but took effect only when the stall ended. Meanwhile the turbines started at 0:09 and stopped at
+  0:21, and neither notice was ever sent to the terminal. She was resting, so that's the least that
+  such a stall costs. It happened every time, with both kinds of stall. Esc and Ctrl-C also wait for
+  the stall to end.
+
+### What else was tried
+- The built program's clock, with 0, 30 and 100 keys a second, at 80 by 24 and 240 by 67. It kept
+  real time. Pausing and going on many times a second never made it run fast.
+- Four signals, each of which put the terminal back, and a hangup. Sizes from 0 by 0 to 1,000 by
+  500, four other values of `TERM`, `NO_COLOR`, pipes, modified and invalid keys, and odd spellings
+  of the options. Nothing panicked.
+- The guide as it's drawn, against pressing Space, on 20,099 frames of random play. `●` always
+  cleared the wall, and `×` never did. She was in all 209,701 frames, at eight sizes that include
+  both sides of the zoom, with skips and trips back down the ladder.
+- Whether she can get trapped. From 3,875 places where random keys had left her, the test pilot
+  always reached the lake.
+- Entering the lake, going back down three pools and starving. The map and the scorecard added up,
+  and had no route for the walls that she'd come back through.
+
+### Smaller things
+- README.md says to start a leap "about four rows down", which is right only at the normal size.
+  From 128 by 44, it's about eight. Holding still in the fourth row there, on ladder 0, no leap
+  cleared walls 2 to 8, even the high ones in a full surge. The first cleared from one place in 49
+  at best.
+- The guide is blank when a leap wouldn't break the surface, though README.md and NOTES.md say that
+  it shows there. In Tailrace that's nowhere with a full sprint, 45% of the places tried with a fifth
+  of one, and everywhere with none. A tired player may think that G has hidden it.
+- Play sends about 140 KB a second at 80 by 24, and slows down on a link that carries less. At 60 KB
+  a second, it ran at about half speed.
