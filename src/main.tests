@@ -1,6 +1,8 @@
 // These tests run the real main on a fake terminal. Time is simulated, so waiting takes no time.
+import sim
 import sockets { FakeSignals }
 import system { FakeEnv, FakeLog, FakeStdin, FakeStdout }
+import tasks
 import unix { FakeTerminal }
 import extra/tui
 
@@ -9,7 +11,8 @@ with Env = FakeEnv.new(),
   Signals = FakeSignals.new(),
   Stdin = FakeStdin { input: [], stays_open: true },
   Stdout, Console = FakeStdout.new(),
-  Terminal = FakeTerminal.new()
+  Terminal = FakeTerminal.new(),
+  Film = Reel {}
 
 test "q quits, and the terminal is put back" {
   // If the q were lost, the program would rightly keep running.
@@ -106,4 +109,90 @@ test "a ladder that can't be used is refused in one line" {
   Env.arguments = ["--ladder", each("x", "-1", "4294967296")]
   expect main() == 2 and Stdout.out.is_empty()
   expect Log.lines.size == 1 and Log.lines[0].contains("--ladder")
+}
+
+// Times here are counted from the Enter that starts the run, so tick 20 comes at one second.
+data Stall { from: Duration, to: Duration }
+
+// What the screen showed once the terminal had taken a piece of output.
+data Picture { at: Duration, text: Text }
+
+shared port Film = Reel { add, pictures }
+
+type Reel { screen: tui.Pane = tui.Pane.new(80, 24, 0), taken: List<Picture> = [] }
+
+fn Reel.add(edit self, at: Duration, output: [u8]) {
+  _ = @screen.push(output)
+  @taken.push(Picture { at, text: @screen.frame(0).text() })
+}
+
+fn Reel.pictures(self) -> List<Picture> { @taken }
+
+// A terminal that takes no output during its stalls, which are in order.
+type Link { start: MonotonicTime, stalls: List<Stall> }
+
+Link is Stdout {
+  forward write, flush
+
+  fn write_unbuffered(self, output: [u8], more_ms: Int) -> Stdout.write_unbuffered {
+    for stall in @stalls {
+      now = Clock.monotonic() - @start
+      if stall.from <= now < stall.to and tasks.sleep(stall.to - now) is not :woke {
+        return :canceled
+      }
+    }
+
+    Film.add(Clock.monotonic() - @start, output)
+    Stdout.write_unbuffered(output, more_ms)
+  }
+}
+
+// Plays ladder 0 with seed 7 until `end`, and returns the pictures from the Enter on.
+fn play_through(stalls: List<Stall>, keys: [(Duration, Str)], end: Duration) -> List<Picture> {
+  run_as_written()
+  sim.set_max_delay(0ms)
+  Env.arguments = ["--seed", "7"]
+  Stdin.after(1s, "\r")
+  for (at, key) in keys { Stdin.after(1s + at, key) }
+  Stdin.after(1s + end, "\x03")
+  start = Clock.monotonic() + 1s
+  expect (with Stdout = Link { start, stalls } { main() }) == 130
+  Film.pictures().filter(picture => picture.at >= 0s)
+}
+
+fn screen_at(pictures: [Picture], time: Duration) -> Text {
+  (pictures.last_where(picture => picture.at <= time) else panic("nothing was drawn")).text
+}
+
+// From the first picture that has these words to the first after it that doesn't.
+fn time_shown(pictures: [Picture], words: Str) -> Duration {
+  first = pictures.find_where(picture => picture.text.contains(words)) else panic("never shown")
+  gone = pictures[first..].first_where(picture => not picture.text.contains(words))
+  (gone else panic("still shown")).at - pictures[first].at
+}
+
+const stall_at_tick_20 = Stall { from: 1010ms, to: 23_010ms }
+
+test "a key that pauses during a stall leaves her where the stall found her" {
+  pause = each("p", "q", "\x1b")
+  pictures = play_through([stall_at_tick_20], [(3010ms, pause), (24s, "\r")], end: 25s)
+  expect screen_at(pictures, 23_900ms).contains("Paused")
+  lines = screen_at(pictures, 24s).lines().map(line => "{line.trim()}")
+  expect lines[0].ends_with("0:01") and lines[1].ends_with("flow 100%")
+  expect lines[22].contains("4,992 eggs")
+}
+
+test "after a stall the run goes on from where it was, and its first notice is shown whole" {
+  pictures = play_through([stall_at_tick_20], [], end: 33s)
+  expect screen_at(pictures, 23_100ms).lines()[0].contains("0:01")
+  expect screen_at(pictures, 25_510ms).lines()[0].contains("0:03")
+  expect time_shown(pictures, "flow 100%   ▲ SURGE to 180%") == 5s
+}
+
+test "a notice that's up during a stall counts down from where it was" {
+  pictures = play_through([Stall { from: 4510ms, to: 12_510ms }], [], end: 18s)
+  expect screen_at(pictures, 4510ms).contains("SURGE to 180% in 5 s")
+  after = screen_at(pictures, 12_600ms)
+  expect after.lines()[0].contains("0:04") and after.contains("flow 100%   ▲ SURGE to 180% in 5 s")
+  for seconds in 1..=4 { expect time_shown(pictures, "to 180% in {seconds} s") == 1s }
 }

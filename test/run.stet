@@ -7,11 +7,22 @@ import settings
 import tasks
 import extra/tui
 
-// Plays the program's output on `screen`, which is a terminal emulator, until that shows `text`.
+// Plays some of the program's output on `screen`, which is a terminal emulator.
+fn read_more(terminal: net.Conn, edit screen: tui.Pane, wanted: Str) {
+  output = tasks.limit_waits(10s, () => terminal.next()) catch _ { none }
+  _ = screen.push(output else panic("it didn't show {wanted}, but {screen.frame(0).text()}"))
+}
+
 fn wait_for(terminal: net.Conn, edit screen: tui.Pane, text: Str) {
-  while not screen.frame(0).text().contains(text) {
-    output = tasks.limit_waits(10s, () => terminal.next()) catch _ { none }
-    _ = screen.push(output else panic("it didn't show {text}, but {screen.frame(0).text()}"))
+  while not screen.frame(0).text().contains(text) { read_more(terminal, edit screen, text) }
+}
+
+// The seconds on the run's clock, in its first minute.
+fn wait_for_clock(terminal: net.Conn, edit screen: tui.Pane) -> Int {
+  loop {
+    text = screen.frame(0).text()
+    if text.cut_text(" 0:").1?.first_bytes(2).to_int() is some(seconds) { return seconds }
+    read_more(terminal, edit screen, "the clock")
   }
 }
 
@@ -34,6 +45,18 @@ fn main() {
   wait_for(terminal, edit screen, "Tailrace")
   terminal.add("a".bytes)
   wait_for(terminal, edit screen, "<°)>")
+
+  // The terminal's buffer soon fills while nothing reads it, and then the run has to stand still.
+  before = wait_for_clock(terminal, edit screen)
+  _ = tasks.sleep(8s)
+  terminal.add("p".bytes)
+  wait_for(terminal, edit screen, "Paused")
+  terminal.add("\r".bytes)
+  gained = wait_for_clock(terminal, edit screen) - before
+  if gained > 3 {
+    panic("the run went on for {gained} s while its output was held up")
+  }
+
   terminal.add("p".bytes)
   wait_for(terminal, edit screen, "Paused")
   terminal.add("q".bytes)
