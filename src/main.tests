@@ -1,4 +1,5 @@
 // These tests run the real main on a fake terminal. Time is simulated, so waiting takes no time.
+import random
 import sim
 import sockets { FakeSignals }
 import system { FakeEnv, FakeLog, FakeStdin, FakeStdout }
@@ -195,4 +196,51 @@ test "a notice that's up during a stall counts down from where it was" {
   after = screen_at(pictures, 12_600ms)
   expect after.lines()[0].contains("0:04") and after.contains("flow 100%   ▲ SURGE to 180% in 5 s")
   for seconds in 1..=4 { expect time_shown(pictures, "to 180% in {seconds} s") == 1s }
+}
+
+// What the screen shows at each tick if nothing is pressed, worked out with no terminal or clock.
+fn every_picture(count: Size) -> List<Text> {
+  var app = App.new(ladders.original, 7), session = ui.Session.new((80, 24)), all = List<Text>()
+  app.resume()
+  for _ in 0..count {
+    frame = session.render((edit provider) => with ui.View = edit provider { view.show(edit app) })
+    all.push(frame.text())
+    app.tick()
+  }
+
+  all
+}
+
+// Short stalls that follow each other closely are a slow link.
+fn draw_stalls(edit rng: random.Rng) -> List<Stall> {
+  var stalls = List<Stall>(), time = 0s
+  longest_gap = [2, 100, 1000][rng.below(3)]
+  for _ in 0..rng.between(1, 8) {
+    from = time + Duration.from_ms(rng.below(longest_gap))
+    time = from + Duration.from_ms(rng.between(1, [60, 600, 20_000][rng.below(3)]))
+    stalls.push(Stall { from, to: time })
+  }
+
+  stalls
+}
+
+test "whenever the terminal stalls, it gets every tick's picture, and each for its time" (
+  seed: Int,
+) {
+  set_time_limit(120s)
+  var rng = random.new(seed)
+  stalls = draw_stalls(edit rng)
+  flows_from = stalls[stalls.size - 1].to
+  pictures = play_through(stalls, [], end: flows_from + 500ms)
+  for tick, expected in every_picture(pictures.size) { expect pictures[tick].text == expected }
+
+  // A picture that was held up for a tick or more isn't cut short to catch up. Without a stall,
+  // the next comes a tick later.
+  for tick in 1..pictures.size - 1 {
+    (before, at, next) = (pictures[tick - 1].at, pictures[tick].at, pictures[tick + 1].at)
+    if at - before >= 150ms { expect next - at >= 50ms }
+    if before > flows_from { expect next - at == 50ms }
+  }
+
+  expect pictures.count(picture => picture.at > flows_from) >= 8
 }
