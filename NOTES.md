@@ -26,6 +26,7 @@
 11. The scorecard accounts for every egg, mine and par's.
 12. Skipping never gains or loses me an egg. Any run in which I use Z is one that I could have played
     without it, by waiting.
+13. The run never goes on while my terminal takes no output, so a stall never costs me a warning.
 
 ## Other rules
 - In the water, her speed is the faster of how hard she swims and how fast the water goes past her,
@@ -64,6 +65,9 @@
 - While the gauge says "Resting", her sprint isn't full and no notice is up, Z moves the run on at
   once to the first tick when one of those is no longer so, or the run ends. The next tick comes a
   whole tick's time later. At any other time Z does nothing, then or later.
+- In a stall, the clock stops one tick at most past the last picture that the terminal took. A
+  picture that was held up for a tick's time or more is then shown for at least a whole tick, and
+  play goes on at the usual pace. Keys wait for the stall to end, even Ctrl-C, and then act in order.
 - Alt and any key counts as Esc, since a terminal sends the same for Esc and a quick second key.
 - The leap guide shows from the middle of a pool to 60 cm short of the wall, and not during a sprint
   or a leap. It does show while she's slowing. A few leaps clear the wall without it.

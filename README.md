@@ -13,6 +13,10 @@ three minutes.
 It needs 80 columns and 24 rows, and draws twice as large from 128 by 44. On a screen that's too
 small it pauses, and takes only Q and Ctrl-C.
 
+While the terminal takes no output, as with Scroll Lock or a congested link, the run stands still and
+your keys wait. A slow link slows the game. The game can't know about output that a link has taken
+and not yet shown, so the run can be ahead of your screen by as much as the link holds.
+
 | Key | What it does |
 |-|-|
 | Arrows or WASD | Swim a stroke. Between strokes she holds still against the current |
@@ -53,6 +57,7 @@ pressed is only tested, and so is all that's drawn,** including every number and
 | | Proved | Only tested |
 |-|-|-|
 | Time | The timer moves a run on by one tick at a time, and never during a pause. Only a tick changes her fat, her strength, her place or the station, unless you start over | That the timer does run |
+| Stalls | The timer never moves a run on while the game knows that a picture is waiting for the terminal | That it does know, that keys wait and aren't lost, and that play goes on at the usual pace |
 | Skipping | Only Z skips, and only during play. A skip gives the very same run as waiting, so it never gains or loses an egg. It ends on the first tick when her sprint is full, she isn't resting, a notice is up or the run is over. It never skips any of a notice, or a change of the turbines | That Z does start a skip, and that the next tick comes a whole tick's time later |
 | Small screens | Under 80 by 24, the game pauses, and no key changes the run, the ladder or which screen is up | That the game is told the terminal's true size, and that only Q and Ctrl-C quit |
 | Fat | It never rises. A tick in the water costs by her speed, and faster never costs less. A tick in the air costs the same as keeping still in still water | How much keeping still costs |

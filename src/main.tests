@@ -122,8 +122,8 @@ shared port Film = Reel { add, pictures }
 
 type Reel { screen: tui.Pane = tui.Pane.new(80, 24, 0), taken: List<Picture> = [] }
 
-fn Reel.add(edit self, at: Duration, output: [u8]) {
-  _ = @screen.push(output)
+fn Reel.add(edit self, at: Duration, bytes: [u8]) {
+  _ = @screen.push(bytes)
   @taken.push(Picture { at, text: @screen.frame(0).text() })
 }
 
@@ -135,7 +135,7 @@ type Link { start: MonotonicTime, stalls: List<Stall> }
 Link is Stdout {
   forward write, flush
 
-  fn write_unbuffered(self, output: [u8], more_ms: Int) -> Stdout.write_unbuffered {
+  fn write_unbuffered(self, bytes: [u8], more_ms: Int) -> Stdout.write_unbuffered {
     for stall in @stalls {
       now = Clock.monotonic() - @start
       if stall.from <= now < stall.to and tasks.sleep(stall.to - now) is not :woke {
@@ -143,8 +143,8 @@ Link is Stdout {
       }
     }
 
-    Film.add(Clock.monotonic() - @start, output)
-    Stdout.write_unbuffered(output, more_ms)
+    Film.add(Clock.monotonic() - @start, bytes)
+    Stdout.write_unbuffered(bytes, more_ms)
   }
 }
 

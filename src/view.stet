@@ -7,6 +7,7 @@ import ./gauges
 import ./help
 import ./ladder { Ladder }
 import ./ladders
+import ./output { Output }
 import ./report
 import ./scene
 import ./scorecard
@@ -45,6 +46,9 @@ pub fn show(edit app: App) {
   // Each beat of the timer is one tick at most, so a notice is never cut short.
   claim App.tick.calls.size <= 1
   claim before App.tick(_) { ui.every(_, 50ms) returned true }
+
+  // The clock stands still until the terminal has taken the last picture.
+  claim before App.tick(_) { last Output.is_waiting returned false }
 
   // Only the player skips.
   claim before App.skip_rest(_) { last key_in(_) returned some(:char('z')) }
@@ -168,8 +172,10 @@ fn show_screen(edit app: App) {
       ])
     }
     :playing => {
-      // A skip starts a new timer, so that the tick it ends on is shown for as long as any other.
-      if ui.every("tick after {app.skipped_to}", tick_time) { app.tick() }
+      // A skip or a stall starts a new timer, so that the tick it ends on is shown for as long as
+      // any other.
+      timer = "tick after skip to {app.skipped_to} and stall {Output.stall_count()}"
+      if ui.every(timer, tick_time) and not Output.is_waiting() { app.tick() }
       line(gauges.place_row(app.climb))
       line(gauges.station_row(app.climb.station, app.climb.ticks))
       ui.canvas((edit frame) => scene.draw(edit frame, app.climb, app.camera, app.shows_guide))
