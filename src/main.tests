@@ -190,6 +190,11 @@ test "after a stall the run goes on from where it was, and its first notice is s
   expect time_shown(pictures, "flow 100%   ▲ SURGE to 180%") == 5s
 }
 
+test "a key that's pressed a while after Esc isn't lost, though both wait out a stall" {
+  pictures = play_through([stall_at_tick_20], [(3s, "\x1b"), (5s, "r")], end: 24s)
+  expect screen_at(pictures, 23_900ms).lines()[0].contains("0:00")
+}
+
 test "a notice that's up during a stall counts down from where it was" {
   pictures = play_through([Stall { from: 4510ms, to: 12_510ms }], [], end: 18s)
   expect screen_at(pictures, 4510ms).contains("SURGE to 180% in 5 s")
