@@ -203,17 +203,17 @@ test "a notice that's up during a stall counts down from where it was" {
   for seconds in 1..=4 { expect time_shown(pictures, "to 180% in {seconds} s") == 1s }
 }
 
-// What the screen shows at each tick if nothing is pressed, worked out with no terminal or clock.
-fn every_picture(count: Size) -> List<Text> {
-  var app = App.new(ladders.original, 7), session = ui.Session.new((80, 24)), all = List<Text>()
-  app.resume()
-  for _ in 0..count {
-    frame = session.render((edit provider) => with ui.View = edit provider { view.show(edit app) })
-    all.push(frame.text())
-    app.tick()
-  }
+// The same run as `play_through` plays, with no terminal or clock.
+type Model { app: App, session: ui.Session }
 
-  all
+fn Model.new() -> Model {
+  var model = Model { app: App.new(ladders.original, 7), session: ui.Session.new((80, 24)) }
+  model.app.resume()
+  model
+}
+
+fn Model.screen(edit self) -> Text {
+  @session.render((edit provider) => with ui.View = edit provider { view.show(edit @app) }).text()
 }
 
 // Short stalls that follow each other closely are a slow link.
@@ -237,7 +237,11 @@ test "whenever the terminal stalls, it gets every tick's picture, and each for i
   stalls = draw_stalls(edit rng)
   flows_from = stalls[stalls.size - 1].to
   pictures = play_through(stalls, [], end: flows_from + 500ms)
-  for tick, expected in every_picture(pictures.size) { expect pictures[tick].text == expected }
+  var model = Model.new()
+  for picture in pictures {
+    expect picture.text == model.screen()
+    model.app.tick()
+  }
 
   // A picture that was held up for a tick or more isn't cut short to catch up. Without a stall,
   // the next comes a tick later.
@@ -248,4 +252,26 @@ test "whenever the terminal stalls, it gets every tick's picture, and each for i
   }
 
   expect pictures.count(picture => picture.at > flows_from) >= 8
+}
+
+// The last two are Alt and a key.
+const some_keys: List<Text> = [
+  "\x1b", "\x1b", "p", "\r", "r", "g", "z", "f", " ", "\x1b[D", "\x1bp", "\x1br",
+]
+
+test "keys that wait out a stall do just what they'd have done one by one" (seed: Int) {
+  set_time_limit(120s)
+  var rng = random.new(seed), model = Model.new(), keys = List<(Duration, Str)>(), time = 100ms
+  model.app.tick()  // The stall holds up this tick's picture.
+  for _ in 0..rng.between(1, 8) {
+    key = some_keys[rng.below(some_keys.size)]
+    keys.push((time, key))
+    time += Duration.from_ms(rng.between(60, 400))
+    model.session.send_keys(key)
+    _ = model.screen()
+  }
+
+  keys.push((time, "x"))  // This does nothing, but a last Esc would be read a little late.
+  pictures = play_through([Stall { from: 10ms, to: 4s }], keys, end: 4100ms)
+  expect screen_at(pictures, 4s) == model.screen()
 }
