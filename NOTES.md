@@ -69,6 +69,7 @@
   picture that was held up for a tick's time or more is then shown for at least a whole tick, and
   play goes on at the usual pace. Keys wait for the stall to end, even Ctrl-C, and then act in order.
 - Alt and any key counts as Esc, since a terminal sends the same for Esc and a quick second key.
+  In a stall too, that goes by how soon the second was pressed.
 - The leap guide shows from the middle of a pool to 60 cm short of the wall, and not during a sprint
   or a leap. It does show while she's slowing. A few leaps clear the wall without it.
 - Starting over leaves the leap guide hidden or shown.

@@ -191,8 +191,15 @@ test "after a stall the run goes on from where it was, and its first notice is s
 }
 
 test "a key that's pressed a while after Esc isn't lost, though both wait out a stall" {
-  pictures = play_through([stall_at_tick_20], [(3s, "\x1b"), (5s, "r")], end: 24s)
+  esc_at = each(3s, 1040ms)  // The second is just before the picture that's held up.
+  pictures = play_through([stall_at_tick_20], [(esc_at, "\x1b"), (5s, "r")], end: 24s)
   expect screen_at(pictures, 23_900ms).lines()[0].contains("0:00")
+}
+
+test "a key that comes right behind an Esc in a stall still does nothing but pause" {
+  esc_at = each(3s, 1040ms)
+  pictures = play_through([stall_at_tick_20], [(esc_at, "\x1b"), (esc_at + 30ms, " ")], end: 24s)
+  expect screen_at(pictures, 23_900ms).contains("Paused")
 }
 
 test "a notice that's up during a stall counts down from where it was" {
