@@ -799,3 +799,38 @@ test "the row of keys and the help tell of Z, and show whole at 80 by 24" {
     expect screen.contains(words)
   }
 }
+
+// The column and the row of each cross on the screen, counted from 1.
+fn Player.crosses(edit self) -> List<(Int, Int)> {
+  var places = List<(Int, Int)>()
+  screen = @screen()
+  for row, text in screen.lines() {
+    for column, char in text.char_list() {
+      if char == '×' { places.push((column + 1, row + 1)) }
+    }
+  }
+
+  places
+}
+
+test "the guide is one cross above her while she's too tired to break the surface" {
+  var player = Player.on(0, 6)
+  player.press("\r")
+  for tick in 0..80 {
+    if tick is 0 | 5 | 11 | 15 { player.press("f") }
+    if 22 <= tick <= 55 { player.press("a") }
+    player.wait(1)
+  }
+
+  expect player.reading() == (80, "4,729", "Resting")
+  expect player.screen().lines()[10].char_list()[35] is '(' | ')'
+  expect player.crosses() == [(36, 8)]
+  player.press("g")
+  expect player.crosses().is_empty()
+  player.press("g")
+  expect player.crosses() == [(36, 8)]
+
+  player.wait(20)
+  arc = player.crosses()
+  expect arc.size == 13 and arc.all(((column, _)) => column != 36)
+}
