@@ -1,5 +1,6 @@
 import ./fish { Burst }
 import ./ladders { original }
+import ./par
 import ./pilot
 
 fn picture(climb: Climb) -> List<Text> {
@@ -156,4 +157,57 @@ test "on any ladder, the guide is true at each wall, and the leap stays in the p
   }
 
   expect climb.level() == level + 1 and picture(climb).any(line => line.contains("°"))
+}
+
+// The column and the row of each cell that has one of these characters.
+fn places_of(frame: Frame, chars: [Char]) -> List<(Int, Int)> {
+  var places = List<(Int, Int)>()
+  text = frame.text()
+  for row, line in text.lines() {
+    for column, char in line.char_list() {
+      if chars.has(char) { places.push((column, row)) }
+    }
+  }
+
+  places
+}
+
+fn would_leave_water(climb: Climb) -> Bool {
+  var leaper = copy climb
+  leaper.obey(:burst(:leap))
+  pilot.wait_until(edit leaper, now => now.fish.burst is none)
+  leaper.fish.flight is not none
+}
+
+// She starts from anywhere along par's run, and then wears herself out.
+test "the guide can be seen whenever it's due, however deep or tired she is" (
+  number: u32,
+  seed: u32,
+) {
+  set_time_limit(120s)
+  (on, size) = (ladders.numbered(number), each((80, 20), (128, 40)))
+  var rng = random.new(seed)
+  planned = par.keys(on, seed)
+  var climb = par.replay(on, seed, copy planned[..rng.below(planned.size)])
+  for _ in 0..30 {
+    pilot.swim_to(
+      edit climb,
+      pilot.spot(climb.level(), rng.between(600, 2600), rng.below(1700), on),
+    )
+    if rng.chance(0.3) { climb.obey(:burst(:sprint)) }
+    for _ in 0..rng.below(20) { climb.tick() }
+    if climb.ending() is not none { break }
+
+    var frame = Frame.new(size)
+    camera = center_of(on, climb.level())
+    draw(edit frame, climb, camera, shows_guide: true)
+    guide = places_of(frame, ['×', '●'])
+    expect guide.is_empty() != is_lining_up(climb)
+    if is_lining_up(climb) and not would_leave_water(climb) {
+      viewport = viewport_for(frame, climb, camera)
+      (column, top_row) =
+        viewport.cell_of(Vector { ..climb.fish.position, y: on.surface(climb.level()) - 1 })
+      expect guide == [(column, top_row - 1)] and places_of(frame, ['×']) == guide
+    }
+  }
 }
