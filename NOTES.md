@@ -72,6 +72,8 @@
   In a stall too, that goes by how soon the second was pressed.
 - The leap guide shows from the middle of a pool to 60 cm short of the wall, and not during a sprint
   or a leap. It does show while she's slowing. A few leaps clear the wall without it.
+- If no part of the leap would show above the water, the guide is one × in the column of her middle,
+  in the row just above the water.
 - Starting over leaves the leap guide hidden or shown.
 - A terminal that's too small pauses the game, so that no notice can be missed. While it's too
   small, Q and Ctrl-C quit, and every other key does nothing, then or later. That includes Ctrl-Z.

@@ -35,7 +35,8 @@ sprint. The darkest water is slack enough to rest in, and riding an eddy (`›`)
 on a wall or the surface saves nothing, since she still pays for the water that goes past her.
 
 The leap guide shows from the middle of a pool to 60 cm short of the wall, and not during a sprint
-or a leap. A few leaps from further back, or out of a sprint, clear the wall without it.
+or a leap. It's a single `×` above her if she's too tired to break the surface. A few leaps from
+further back, or out of a sprint, clear the wall without it.
 
 **Z** saves your time, and none of hers. While the gauge says "Resting", it moves the run on to when
 her sprint is full or she stops resting, just as if you'd waited. It never skips a warning from the

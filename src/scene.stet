@@ -2,7 +2,7 @@
 import random
 import extra/tui { Color, Frame, Style }
 import ./body
-import ./climb { Climb, Forecast }
+import ./climb { Climb }
 import ./current
 import ./ladder { Ladder }
 import ./station { Flow }
@@ -71,7 +71,7 @@ pub fn draw(edit frame: Frame, climb: Climb, camera: Vector, shows_guide: Bool) 
     if level < ladder.pool_count { draw_overflow(edit frame, viewport, level) }
   }
 
-  if shows_guide and is_lining_up(climb) { draw_guide(edit frame, viewport, climb.forecast_leap()) }
+  if shows_guide and is_lining_up(climb) { draw_guide(edit frame, viewport, climb) }
   draw_fish(edit frame, viewport, climb)
 }
 
@@ -216,18 +216,23 @@ fn is_lining_up(climb: Climb) -> Bool {
     and climb.fish.flight is none
 }
 
-fn draw_guide(edit frame: Frame, viewport: Viewport, forecast: Forecast) {
+// A leap that wouldn't break the surface gets one mark, just above the water over her.
+fn draw_guide(edit frame: Frame, viewport: Viewport, climb: Climb) {
+  forecast = climb.forecast_leap()
   (glyph, color) = if forecast.clears_wall {
     ("●", Color.numbered(120))
   } else {
     ("×", Color.numbered(246))
   }
 
-  for point in forecast.path {
+  var points = forecast.path.filter(point => point.y > viewport.ladder.surface_at(point.x))
+  if points.is_empty() {
+    points.push(Vector { ..climb.fish.position, y: viewport.ladder.surface(climb.level()) })
+  }
+
+  for point in points {
     (column, row) = viewport.cell_of(point)
-    if point.y > viewport.ladder.surface_at(point.x) {
-      viewport.mark(edit frame, column, row, glyph, Style { color })
-    }
+    viewport.mark(edit frame, column, row, glyph, Style { color })
   }
 }
 
