@@ -44,15 +44,17 @@ test "it says so if there's no terminal" {
 }
 
 // The screen, 7.5 seconds into a run.
-fn early_screen() -> Text {
+fn early_frame() -> tui.Frame {
   Stdin.after(1s, "\r")
   Stdin.after(8520ms, "\x03")
   expect main() == 130
   (drawn, _) = Stdout.out.cut_bytes("\x1b[?1049l")  // This puts the shell's screen back.
   var screen = tui.Pane.new(80, 24, 0)
   _ = screen.push(drawn)
-  screen.frame(0).text()
+  screen.frame(0)
 }
+
+fn early_screen() -> Text { early_frame().text() }
 
 fn first_notice() -> Text { early_screen().lines()[1] }
 
@@ -110,6 +112,20 @@ test "a ladder that can't be used is refused in one line" {
   Env.arguments = ["--ladder", each("x", "-1", "4294967296")]
   expect main() == 2 and Stdout.out.is_empty()
   expect Log.lines.size == 1 and Log.lines[0].contains("--ladder")
+}
+
+fn background_at(frame: tui.Frame, column: Int, row: Int) -> tui.Color {
+  frame.runs()[row]
+    .flat_map(run => List.filled(run.text.char_count(), run.style.background))[column]
+}
+
+test "with 16 colors, slack water doesn't look like the eddy, the surface run or the air" {
+  run_as_written()
+  Env.vars["TERM"] = each("xterm", "screen", "linux")
+  Env.arguments = ["--seed", "7"]
+  frame = early_frame()
+  slack = background_at(frame, 6, 9)
+  for row in [3, 8, 11] { expect background_at(frame, 29, row) != slack }
 }
 
 // Times here are counted from the Enter that starts the run, so tick 20 comes at one second.
