@@ -211,3 +211,69 @@ test "the guide can be seen whenever it's due, however deep or tired she is" (
     }
   }
 }
+
+// Each cell as a terminal with 16 colors is told to show it.
+fn cells_in_16_colors(frame: Frame) -> List<List<(Char, Style)>> {
+  var display = tui.Display.new(tui.Modes { palette: :ansi16 })
+  var screen = tui.Pane.new(frame.columns, frame.rows, 0)
+  _ = screen.push(display.draw(frame).bytes)
+  screen.frame(0)
+    .runs()
+    .map(row => row.flat_map(run => run.text.char_list().map(char => (char, run.style))))
+}
+
+// From the darkest to the lightest.
+const hues: List<Color> = [:black, :blue, :red, :magenta, :green, :cyan, :yellow, :white]
+
+// Linux's console has no bright backgrounds, so being brighter doesn't make a color a different
+// one.
+fn hue_of(color: Color) -> Color {
+  :numbered(number) = color else return color
+  [Color.black, :red, :green, :yellow, :blue, :magenta, :cyan, :white][number % 8]
+}
+
+fn expect_clear_in_16_colors(climb: Climb, level: ladder.Level, size: (Int, Int)) {
+  var frame = Frame.new(size), slack = Set<Int>(), faster = Set<Int>(), air = Set<Int>()
+  (on, camera) = (climb.ladder(), center_of(climb.ladder(), level))
+  draw(edit frame, climb, camera, shows_guide: true)
+  viewport = viewport_for(frame, climb, camera)
+  for row, cells in cells_in_16_colors(frame) {
+    for column, (char, style) in cells {
+      if char == '█' { continue }
+      point = viewport.point_at(column, row)
+      lightness = hues.find(hue_of(style.background)) else panic("a cell has no background")
+      if point.y >= on.surface_at(point.x) {
+        air.add(lightness)
+        continue
+      }
+
+      water = current.at(on, point, climb.station.flow)
+      if water.length() <= 15 { slack.add(lightness) } else { faster.add(lightness) }
+      if char != ' ' { expect hue_of(style.color) != hue_of(style.background) }
+
+      // The advice on leaps calls an upwelling green.
+      expect (hue_of(style.background) == :green)
+        == (water.length() > 15 and water.y > water.x.abs())
+    }
+  }
+
+  expect slack.size == 1 and not air.has_any(slack)
+  expect faster.all(lightness => slack.all(darkest => darkest < lightness))
+}
+
+test "with 16 colors, just the slack water is darkest, and the specks stand out" {
+  (level, flow) = (each(0..=ladder.pool_count), each(100, 140, 180))
+  var climb = Climb.new(original, 1)
+  pilot.wait_until(edit climb, now => now.station.flow == flow)
+  expect_clear_in_16_colors(climb, level, each((80, 20), (128, 40)))
+}
+
+test "with 16 colors, she stands out wherever she swims, on any ladder" (number: u32, seed: u32) {
+  set_time_limit(120s)
+  on = ladders.numbered(number)
+  var rng = random.new(seed), climb = Climb.new(on, seed)
+  for _ in 0..3 {
+    pilot.swim_to(edit climb, pilot.spot(0, rng.between(300, 4900), rng.below(1700), on))
+    expect_clear_in_16_colors(climb, 0, (80, 20))
+  }
+}
