@@ -74,6 +74,8 @@
   or a leap. It does show while she's slowing. A few leaps clear the wall without it.
 - If no part of the leap would show above the water, the guide is one × in the column of her middle,
   in the row just above the water.
+- With 16 colors, slack water is blue, an upwelling green and other water cyan, which is bright where
+  it's fast enough to tire her. Specks are cyan on the blue, and black elsewhere.
 - Starting over leaves the leap guide hidden or shown.
 - A terminal that's too small pauses the game, so that no notice can be missed. While it's too
   small, Q and Ctrl-C quit, and every other key does nothing, then or later. That includes Ctrl-Z.

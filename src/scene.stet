@@ -1,4 +1,5 @@
 // Draws the ladder from the side. A cell is twice as tall as it's wide, so the picture is to scale.
+import colors { ColorSupport }
 import random
 import extra/tui { Color, Frame, Style }
 import ./body
@@ -19,6 +20,9 @@ const sky: Color = :numbered(233)
 const dam: Color = :numbered(235)
 const concrete: Color = :numbered(245)
 const bedrock: Color = :numbered(239)
+const slack_water: Color = :numbered(17)
+const bright_green: Color = :numbered(10)
+const bright_cyan: Color = :numbered(14)
 pub const salmon: Color = :numbered(209)
 
 // The point to put in the middle of the picture, to show a pool and the leap out of it.
@@ -27,7 +31,14 @@ pub fn center_of(on: Ladder, level: ladder.Level) -> Vector {
 }
 
 // `corner` is the cell of the world, counted up from its origin, that's at the frame's top left.
-data Viewport { ladder: read Ladder, cell: Vector, corner: Vector, flow: Flow, ticks: Size }
+data Viewport {
+  ladder: read Ladder,
+  cell: Vector,
+  corner: Vector,
+  flow: Flow,
+  ticks: Size,
+  palette: ColorSupport,
+}
 
 fn Viewport.point_at(self, column: Int, row: Int) -> Vector {
   Vector {
@@ -41,7 +52,7 @@ fn Viewport.cell_of(self, point: Vector) -> (Int, Int) {
 }
 
 // Spare rows mostly go to the air, and spare columns never go past the ladder's closed end.
-fn viewport_for(frame: Frame, climb: Climb, camera: Vector) -> Viewport {
+fn viewport_for(frame: Frame, climb: Climb, camera: Vector, palette: ColorSupport) -> Viewport {
   from climb
 
   has_room =
@@ -53,11 +64,24 @@ fn viewport_for(frame: Frame, climb: Climb, camera: Vector) -> Viewport {
     y: (camera.y + least_view.y / 2).floor_div(cell.y) - 1 + spare_rows * 2 / 3,
   }
 
-  Viewport { ladder: climb.ladder(), cell, corner, flow: climb.station.flow, ticks: climb.ticks }
+  Viewport {
+    ladder: climb.ladder(),
+    cell,
+    corner,
+    flow: climb.station.flow,
+    ticks: climb.ticks,
+    palette,
+  }
 }
 
-pub fn draw(edit frame: Frame, climb: Climb, camera: Vector, shows_guide: Bool) {
-  viewport = viewport_for(frame, climb, camera)
+pub fn draw(
+  edit frame: Frame,
+  climb: Climb,
+  camera: Vector,
+  shows_guide: Bool,
+  palette: ColorSupport = :ansi256,
+) {
+  viewport = viewport_for(frame, climb, camera, palette)
   for row in 0..frame.rows {
     for column in 0..frame.columns {
       (glyph, style) = viewport.scenery(viewport.point_at(column, row))
@@ -107,8 +131,22 @@ fn Viewport.backdrop(self, point: Vector) -> Color {
 fn Viewport.water_color(self, point: Vector) -> Color {
   velocity = current.at(@ladder, point, @flow)
   speed = velocity.length()
-  if speed <= body.resting_speed { return :numbered(17) }
-  if velocity.y > velocity.x.abs() {
+  is_rising = velocity.y > velocity.x.abs()
+  if speed <= body.resting_speed { return slack_water }
+
+  // The nearest of 16 colors to slow water is slack water's blue. Bright blue won't do either,
+  // since Linux's console shows a bright background as the plain one.
+  if @palette is :ansi16 {
+    return if is_rising {
+      bright_green
+    } else if speed <= body.sustained_speed {
+      :cyan
+    } else {
+      bright_cyan
+    }
+  }
+
+  if is_rising {
     return :numbered(if speed < 28 { 23 } else if speed < 45 { 30 } else { 37 })
   }
 
@@ -165,10 +203,17 @@ fn draw_specks(edit frame: Frame, viewport: Viewport, level: ladder.Level) {
       < viewport.ladder.surface_at(point.x)
     if not is_clear { continue }
 
-    (glyph, color) = speck_look(current.at(viewport.ladder, point, viewport.flow))
+    (glyph, tint) = speck_look(current.at(viewport.ladder, point, viewport.flow))
     (column, row) = viewport.cell_of(point)
+    color = viewport.speck_color(column, row, tint)
     viewport.mark(edit frame, column, row, glyph, Style { color })
   }
+}
+
+// With 16 colors, all but slack water is as light as a speck's own tint.
+fn Viewport.speck_color(self, column: Int, row: Int, tint: Color) -> Color {
+  if @palette is not :ansi16 { return tint }
+  if @water_color(@point_at(column, row)) == slack_water { :cyan } else { :black }
 }
 
 // The glyphs alone tell the currents apart, for a terminal with no colors.

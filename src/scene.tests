@@ -204,7 +204,7 @@ test "the guide can be seen whenever it's due, however deep or tired she is" (
     guide = places_of(frame, ['×', '●'])
     expect guide.is_empty() != is_lining_up(climb)
     if is_lining_up(climb) and not would_leave_water(climb) {
-      viewport = viewport_for(frame, climb, camera)
+      viewport = viewport_for(frame, climb, camera, :ansi256)
       (column, top_row) =
         viewport.cell_of(Vector { ..climb.fish.position, y: on.surface(climb.level()) - 1 })
       expect guide == [(column, top_row - 1)] and places_of(frame, ['×']) == guide
@@ -235,8 +235,8 @@ fn hue_of(color: Color) -> Color {
 fn expect_clear_in_16_colors(climb: Climb, level: ladder.Level, size: (Int, Int)) {
   var frame = Frame.new(size), slack = Set<Int>(), faster = Set<Int>(), air = Set<Int>()
   (on, camera) = (climb.ladder(), center_of(climb.ladder(), level))
-  draw(edit frame, climb, camera, shows_guide: true)
-  viewport = viewport_for(frame, climb, camera)
+  draw(edit frame, climb, camera, shows_guide: true, palette: :ansi16)
+  viewport = viewport_for(frame, climb, camera, :ansi16)
   for row, cells in cells_in_16_colors(frame) {
     for column, (char, style) in cells {
       if char == '█' { continue }

@@ -1,4 +1,5 @@
 // What the screen shows, and what each key does.
+import colors { ColorSupport }
 import extra/term_ui as ui
 import extra/tui { Event, Frame, Key, Run }
 import ./app { App, is_reached_by_waiting }
@@ -42,7 +43,7 @@ fn another_ladder(leaving: Ladder) -> Ladder {
 
 // This runs again after every key or timer, so change the state only inside a handler, such as
 // `if ui.every(…)`.
-pub fn show(edit app: App) {
+pub fn show(edit app: App, palette: ColorSupport = :ansi256) {
   // Each beat of the timer is one tick at most, so a notice is never cut short.
   claim App.tick.calls.size <= 1
   claim before App.tick(_) { ui.every(_, 50ms) returned true }
@@ -53,10 +54,10 @@ pub fn show(edit app: App) {
   // Only the player skips.
   claim before App.skip_rest(_) { last key_in(_) returned some(:char('z')) }
 
-  ui.with_size((columns, rows) => show_at_size(edit app, columns, rows))
+  ui.with_size((columns, rows) => show_at_size(edit app, columns, rows, palette))
 }
 
-fn show_at_size(edit app: App, columns: Int, rows: Int) {
+fn show_at_size(edit app: App, columns: Int, rows: Int, palette: ColorSupport) {
   // Whatever is pressed, a screen that's too small does nothing to the game but pause it.
   claim if columns < 80 or rows < 24 {
     identical(app.climb, old app.climb)
@@ -77,7 +78,7 @@ fn show_at_size(edit app: App, columns: Int, rows: Int) {
     return
   }
 
-  show_screen(edit app)
+  show_screen(edit app, palette)
   ui.intercept_keys(event => {
     key = key_in(event) else return false
     handle_key(edit app, key)
@@ -142,7 +143,7 @@ fn handle_key(edit app: App, key: Key) {
   }
 }
 
-fn show_screen(edit app: App) {
+fn show_screen(edit app: App, palette: ColorSupport) {
   match app.screen {
     :title => {
       page(help.size, help.draw)
@@ -178,7 +179,9 @@ fn show_screen(edit app: App) {
       if ui.every(timer, tick_time) and not Output.is_waiting() { app.tick() }
       line(gauges.place_row(app.climb))
       line(gauges.station_row(app.climb.station, app.climb.ticks))
-      ui.canvas((edit frame) => scene.draw(edit frame, app.climb, app.camera, app.shows_guide))
+      ui.canvas(
+        (edit frame) => scene.draw(edit frame, app.climb, app.camera, app.shows_guide, palette)
+      )
       line(gauges.body_row(app.climb))
       keys([
         ("←↑↓→", "swim"),
