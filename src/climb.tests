@@ -247,11 +247,11 @@ fn Climb.gauge(self) -> Text {
 }
 
 // A run in which she's put at `position` as soon as the flow is `flow`.
-fn placed(position: Vector, flow: station.Flow = 100) -> Climb {
-  var climb = Climb.new(original, 1)
+pub fn placed(position: Vector, flow: station.Flow = 100, on: Ladder = original) -> Climb {
+  var climb = Climb.new(on, 1)
   pilot.wait_until(edit climb, now => now.station.flow == flow)
   routes = List.filled(ladder.level_at(position.x), Route.over)
-  Climb { ..climb, fish: Fish.new(original, position), routes }
+  Climb { ..climb, fish: Fish.new(on, position), routes }
 }
 
 fn Climb.hold(edit self, key: Direction?, ticks: Int) {

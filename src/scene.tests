@@ -277,3 +277,9 @@ test "with 16 colors, she stands out wherever she swims, on any ladder" (number:
     expect_clear_in_16_colors(climb, 0, (80, 20))
   }
 }
+
+// How much of the world a row covers on a screen of this size, four of whose rows are gauges.
+pub fn row_height(screen: (Int, Int)) -> Int {
+  frame = Frame.new((screen.0, screen.1 - 4))
+  viewport_for(frame, Climb.new(original, 1), center_of(original, 0), :ansi256).cell.y
+}
