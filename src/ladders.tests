@@ -141,3 +141,23 @@ test "at every wall that can be drawn, a player has 0.4 seconds to act on the gu
 
   expect chances >= 8
 }
+
+// Every wall, upwelling and eddy that a ladder other than 0 can have.
+pub fn drawable_pools() -> List<Pool> {
+  var pools = List<Pool>()
+  for wall_height in [600, 800, 1000] {
+    (least, most) = upwellings_for(wall_height)
+    for upwelling in least..=most {
+      for eddy in 8..=40 {
+        for upwelling_at in [1000, 1100, 1200] {
+          pools.push(Pool { title: "", wall_height, jet: 95, eddy, upwelling, upwelling_at })
+        }
+      }
+    }
+  }
+
+  pools
+}
+
+// Whether any leap at all could be high enough in calm water.
+pub fn is_within_calm_reach(pool: Pool) -> Bool { calm_height(pool) >= pool.wall_height }

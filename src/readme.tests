@@ -1,6 +1,7 @@
 // Tries README.md's advice on going over a wall.
 import ./climb
-import ./ladder { Ladder }
+import ./current
+import ./ladder { Ladder, Pool }
 import ./ladders { original }
 import ./pilot
 import ./scene
@@ -30,4 +31,40 @@ test "from eight rows down at 128 by 44, a calm leap clears the low walls and Th
   }
 
   expect cleared == ["Tailrace", "Alder Pool", "The Flume", "Counting Window", "The Cauldron"]
+}
+
+// Whether a leap clears the wall from somewhere in the half meter before the surface turns green.
+fn clears_from_short_of_upwelling(pool: Pool, depth: Int, flow: Flow) -> Bool {
+  on = Ladder.new(1, List.filled(ladder.pool_count, pool))
+  var edge = Int(pool.upwelling_at)
+  loop {
+    water = current.at(on, pilot.spot(0, edge, 100, on), flow)
+    if water.length() <= 15 or water.y <= water.x.abs() { break }
+    edge += 25
+  }
+
+  List
+    .filled_by(20, step => edge + 25 * step)
+    .any(from_wall => clears_from(on, 0, from_wall, depth, flow))
+}
+
+test "the advice on going over holds in every pool of every ladder, at both sizes" {
+  set_time_limit(120s)
+  (screen, row, words) =
+    each(((80, 24), 4, "four rows down"), ((128, 44), 8, "eight from 128 by 44"))
+  expect says(words) and says("just short of the green upwelling")
+  expect says("Calm water is enough for every 60 cm wall, and for The Cauldron's 80 cm on ladder 0")
+  expect says("Every other wall needs a surge, and one to 180% is always enough")
+
+  height = scene.row_height(screen)
+  depth = each((row - 1) * height + 1, row * height)  // the top and the bottom of that row
+  for pool in original.pools + ladders.drawable_pools() {
+    needs_surge = pool.wall_height > 600 and pool.title != "The Cauldron"
+    expect needs_surge != ladders.is_within_calm_reach(pool)
+    if not needs_surge { expect clears_from_short_of_upwelling(pool, depth, 100) }
+    expect clears_from_short_of_upwelling(pool, depth, 180)
+      or (says("A 100 cm wall may take one row more")
+        and pool.wall_height == 1000
+        and clears_from_short_of_upwelling(pool, depth + height, 180))
+  }
 }
