@@ -28,11 +28,15 @@ and not yet shown, so the run can be ahead of your screen by as much as the link
 | L | On the title or closing screen, pick another ladder at random |
 | Tab | On the closing screen, switch between the map and the scorecard |
 
-There are two ways past each wall. **To go over,** start about four rows down and just short of the
-green upwelling, and leap when the guide turns to `●●●`. The high walls need a surge. **To go
-under,** rest in the corner above the opening, drop into the jet when the turbines are off, and
-sprint. The darkest water is slack enough to rest in, and riding an eddy (`›`) costs little. Leaning
-on a wall or the surface saves nothing, since she still pays for the water that goes past her.
+There are two ways past each wall. **To go over,** start rested and just short of the green
+upwelling, four rows down, or eight from 128 by 44. A 100 cm wall may take one row more. Leap when
+the guide turns to `●●●`. Calm water is enough for every 60 cm wall, and for The Cauldron's 80 cm on
+ladder 0. Every other wall needs a surge, and one to 180% is always enough.
+
+**To go under,** rest in the corner above the opening, drop into the jet when the turbines are off,
+and sprint. The darkest water is slack enough to rest in, and riding an eddy (`›`) costs little.
+Leaning on a wall or the surface saves nothing, since she still pays for the water that goes past
+her.
 
 The leap guide shows from the middle of a pool to 60 cm short of the wall, and not during a sprint
 or a leap. It's a single `×` above her if she's too tired to break the surface. A few leaps from
