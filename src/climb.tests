@@ -334,6 +334,20 @@ test "slowing down from a splash is called that, and is part of the leap's cost"
   expect climb.watch(1) == ["Holding still 0.6 m/s"] and climb.burned_by(:leaping) == leap
 }
 
+test "a splash says Slowing even if it leaves her slow enough to rest" {
+  var climb = Climb.new(original, 7)
+  for _ in 0..117 {
+    climb.obey(:burst(:leap))
+    climb.tick()
+  }
+
+  expect climb.gauge() == "In the air"
+  (strength, leaping) = (climb.body.strength, climb.burned_by(:leaping))
+  climb.obey(:burst(:leap))
+  expect climb.watch(1) == ["Slowing 0.3 m/s"] and body.eggs_from(climb.body.fat) == 4868
+  expect climb.body.strength == strength and climb.burned_by(:leaping) == leaping + 10
+}
+
 test "she slows when her strength is gone, and no key changes that" {
   var climb = Climb.new(original, 7)
   while climb.body.strength > 0 {

@@ -3,6 +3,8 @@ import ./ladder { Pool }
 import ./ladders { original }
 import ./pilot
 
+expect play(original, 7).eggs() == 3737 and play(ladders.numbered(12), 7).eggs() == 3698
+
 test "over seeds 1 to 100, she averages at least 3,450 eggs on the original ladder" {
   set_time_limit(120s)
   eggs = List.filled_by(100, at => play(original, at + 1).eggs())
