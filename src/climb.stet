@@ -36,6 +36,11 @@ pub type Climb {
     if old @body.strength == 0 { @fish.burst is none or @fish.burst == old @fish.burst }
   }
 
+  // No key makes a tick that she has paid for pass for rest.
+  claim every method except [tick] {
+    if @activity() is :resting { (old self).activity() is :resting }
+  }
+
   // This makes the claims about a tick cover all that happens in a run.
   claim every method except [tick] { is_same_moment(old self, self) }
 
@@ -146,6 +151,13 @@ pub fn Climb.tick(edit self) {
   claim if (old self).ending() is none and old @body.strength < body.full_strength {
     (@body.strength > old @body.strength)
       == (old @fish.flight is none and @fish.speed <= body.resting_speed)
+  }
+
+  // It's only said to be resting after a tick that was rest: one that was spent in the water, at a
+  // speed that brings back any strength that's missing.
+  claim if (old self).ending() is none and @activity() is :resting {
+    old @fish.flight is none
+      and (@body.strength > old @body.strength or @body.strength == body.full_strength)
   }
 
   // It's used up exactly when the fish swims faster than it can keep up.
