@@ -27,6 +27,9 @@
 12. Skipping never gains or loses me an egg. Any run in which I use Z is one that I could have played
     without it, by waiting.
 13. The run never goes on while my terminal takes no output, so a stall never costs me a warning.
+14. Once she has paid for a tick, the gauge says "Resting" only if that tick really was rest.
+15. The same keys at the same ticks always lay the same eggs, mine and par's, from one version of the
+    game to the next.
 
 ## Other rules
 - In the water, her speed is the faster of how hard she swims and how fast the water goes past her,
@@ -52,11 +55,12 @@
 - The report's shares are whole percentages that add up to 100. What's left over is rounded to the
   nearest. The rest are rounded up or down, and what burned more never gets a smaller share.
 - When a sprint or the run-up to a leap ends in the water, for whatever reason, and when a leap
-  splashes down, she's "Slowing". That lasts until the first tick on which she's slow enough to
-  rest, or has come to the speed that her stroke or holding still calls for. That includes its
-  direction, and is to within 4 cm/s, which is under half a step of the gauge. A stroke doesn't cut
-  it short, but a new sprint or leap does. The account puts that fat under "Sprinting" after a
-  sprint, and under "Leaping" after a leap or its run-up.
+  splashes down, she's "Slowing". The tick of a splash always says so, however gentle it is. Apart
+  from that tick, slowing ends on the first on which she's slow enough to rest, or has come to the
+  speed that her stroke or holding still calls for. That includes its direction, and is to within
+  4 cm/s, which is under half a step of the gauge. A stroke doesn't cut it short, but a new sprint
+  or leap does. The account puts that fat under "Sprinting" after a sprint, and under "Leaping"
+  after a leap or its run-up.
 - The gauge tells of the tick that she has just paid for, so the one that takes the last of her
   strength still says "Sprinting" or "Leaping".
 - When she isn't sprinting, leaping or slowing, she's "Resting" if she's slow enough to rest, and

@@ -67,8 +67,8 @@ pressed is only tested, and so is all that's drawn,** including every number and
 | Small screens | Under 80 by 24, the game pauses, and no key changes the run, the ladder or which screen is up | That the game is told the terminal's true size, and that only Q and Ctrl-C quit |
 | Fat | It never rises. A tick in the water costs by her speed, and faster never costs less. A tick in the air costs the same as keeping still in still water | How much keeping still costs |
 | Swimming | Her speed in the water is the faster of how hard she swims and how fast the water goes past her, rounded down to 2 cm/s. So she never pays for less than that water, whatever she leans on. In open water she moves by her own swimming plus the current, so to hold still she has to match the current | What each key makes her do, and how she moves along concrete or the surface |
-| Strength | It comes back when her speed in the water is 0.3 m/s or less, and only then. It falls when she's faster than she can keep up, and only then. With none left, a sprint or the run-up to a leap ends, and no key starts one. In the water, any strength is enough to start one | How fast it comes back and falls, which speed tires her, how fast a sprint goes, and that she loses that speed after it |
-| Slowing | She starts slowing when a sprint or a run-up ends in the water, or a leap splashes down. That lasts until she's slow enough to rest, comes to the speed that she's aiming for, or sprints or leaps again. A stroke doesn't cut it short | Which speed a stroke or holding still aims for |
+| Strength | It comes back when her speed in the water is 0.3 m/s or less, and only then. Once she has paid for a tick, she only counts as resting if that tick was rest, whatever you press. It falls when she's faster than she can keep up, and only then. With none left, a sprint or the run-up to a leap ends, and no key starts one. In the water, any strength is enough to start one | How fast it comes back and falls, which speed tires her, how fast a sprint goes, and that she loses that speed after it |
+| Slowing | She starts slowing when a sprint or a run-up ends in the water, or a leap splashes down, however gently. After the tick of a splash, and from the end of a sprint or a run-up, that lasts until she's slow enough to rest, comes to the speed that she's aiming for, or sprints or leaps again. A stroke doesn't cut it short | Which speed a stroke or holding still aims for |
 | Leaps | She takes off with her own velocity plus the current at that place and moment. After that, only gravity changes her flight until she meets concrete or water | How high she gets, bounces, skids and splashes, and that she's soon back in the water |
 | Notices | The turbines change only when a five-second notice runs out, and as that notice said. The flow only moves toward what the running turbines call for, and has settled before the next notice | The three flows, and how often they come round |
 | The map | All of her fat is either left or recorded. Each tick's fat is recorded for the pool that she's in, and the lake counts as the last pool. Sprints and the slowing after them go under "Sprinting", and leaps and the slowing after them under "Leaping". Any other tick goes under "Resting" if she's slow enough to rest. Nothing else goes under those three | Which square of a pool the fat goes in, and whether the other ticks are "Swimming" or "Holding still" |

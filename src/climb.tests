@@ -404,9 +404,9 @@ fn Witness.see_tick(edit self, before: Climb, after: Climb) {
   }
 
   hardest = if before.body.strength > 0 { 80 } else { 60 }
-  has_settled = before.fish.flight is none
-    and stroke.minus(before.current()).limited_to(hardest).minus(after.fish.swim).length() <= 2
-  if has_settled or after.fish.speed <= 15 { @slowing = none }
+  has_settled =
+    stroke.minus(before.current()).limited_to(hardest).minus(after.fish.swim).length() <= 2
+  if before.fish.flight is none and (has_settled or after.fish.speed <= 15) { @slowing = none }
   @across.1 -= 1
   @upward.1 -= 1
 }

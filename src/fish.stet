@@ -136,17 +136,18 @@ pub fn Fish.tick(edit self, current: Vector, has_strength: Bool) {
   // With no strength, there's no sprint or leap.
   claim if old @flight is none and not has_strength { @burst is none }
 
-  // Once a burst has ended or it has splashed down, it's slowing until it can rest, or has come to
-  // the velocity that it wants.
-  claim if @flight is none and @burst is none {
-    cause: Burst? = if old @flight is none { old @burst else old @slowing_from } else { :leap }
-    has_settled = old @flight is none
-      and (old self).steady_swim(current, has_strength).minus(@swim).length() <= 2
+  // On the tick of a splash it's slowing, however gentle that was.
+  claim if old @flight is not none and @flight is none { @slowing_from == :leap }
+
+  // After a splash, or once a burst has ended, it's slowing until it can rest, or has come to the
+  // velocity that it wants.
+  claim if old @flight is none and @flight is none and @burst is none {
+    cause: Burst? = old @burst else old @slowing_from
+    has_settled = (old self).steady_swim(current, has_strength).minus(@swim).length() <= 2
     @slowing_from == if has_settled or @speed <= resting_speed { none } else { cause }
   }
 
   if @flight is some(velocity) { @fly(velocity) } else { @swim_on(current, has_strength) }
-  if @speed <= resting_speed { @slowing_from = none }
   (@across, @upward) = (@across.aged(), @upward.aged())
 }
 
@@ -176,6 +177,7 @@ fn Fish.swim_on(edit self, current: Vector, has_strength: Bool) {
   from = @position
   @position = @ladder.slide(from, Vector { ..velocity, y: min(velocity.y, ceiling - from.y) })
   @speed = max(@swim.length(), @position.minus(from).minus(current).length())
+  if @speed <= resting_speed { @slowing_from = none }
   if @position.y >= @ladder.surface_at(@position.x) {
     (@flight, @burst, @slowing_from) = (velocity, none, none)
   }
