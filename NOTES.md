@@ -1,11 +1,7 @@
 # Notes
 
 ## Open questions
-- May Z skip a notice? Its ticket has it run on until her sprint is full, which can take 12.5
-  seconds. That could hide a whole notice, or cut one short, and the flow would change without the
-  five seconds' warning of rule 5. The ticket doesn't mention that rule, so the rule stands: Z stops
-  when a notice goes up, and does nothing while one is up. The price is that a notice is up about
-  half of the time, and that part of a rest still has to be watched.
+None.
 
 ## Rules that must always hold
 1. My fat only falls. Nothing that I do in a run brings any back.
@@ -68,10 +64,13 @@
   "Leaping".
 - While the gauge says "Resting", her sprint isn't full and no notice is up, Z moves the run on at
   once to the first tick when one of those is no longer so, or the run ends. The next tick comes a
-  whole tick's time later. At any other time Z does nothing, then or later.
+  whole tick's time later. At any other time Z does nothing, then or later. So it never skips any of
+  a notice.
 - In a stall, the clock stops one tick at most past the last picture that the terminal took. A
   picture that was held up for a tick's time or more is then shown for at least a whole tick, and
   play goes on at the usual pace. Keys wait for the stall to end, even Ctrl-C, and then act in order.
+  The game only learns of a stall from the next picture, so a key that comes before that acts at
+  once, even Z.
 - Alt and any key counts as Esc, since a terminal sends the same for Esc and a quick second key.
   In a stall too, that goes by how soon the second was pressed.
 - The leap guide shows from the middle of a pool to 60 cm short of the wall, and not during a sprint

@@ -68,7 +68,7 @@ pressed is only tested, and so is all that's drawn,** including every number and
 | Fat | It never rises. A tick in the water costs by her speed, and faster never costs less. A tick in the air costs the same as keeping still in still water | How much keeping still costs |
 | Swimming | Her speed in the water is the faster of how hard she swims and how fast the water goes past her, rounded down to 2 cm/s. So she never pays for less than that water, whatever she leans on. In open water she moves by her own swimming plus the current, so to hold still she has to match the current | What each key makes her do, and how she moves along concrete or the surface |
 | Strength | It comes back when her speed in the water is 0.3 m/s or less, and only then. Once she has paid for a tick, she only counts as resting if that tick was rest, whatever you press. It falls when she's faster than she can keep up, and only then. With none left, a sprint or the run-up to a leap ends, and no key starts one. In the water, any strength is enough to start one | How fast it comes back and falls, which speed tires her, how fast a sprint goes, and that she loses that speed after it |
-| Slowing | She starts slowing when a sprint or a run-up ends in the water, or a leap splashes down, however gently. After the tick of a splash, and from the end of a sprint or a run-up, that lasts until she's slow enough to rest, comes to the speed that she's aiming for, or sprints or leaps again. A stroke doesn't cut it short | Which speed a stroke or holding still aims for |
+| Slowing | She starts slowing when a sprint or a run-up ends in the water, or a leap splashes down. That lasts until she's slow enough to rest, comes to the speed that she's aiming for, or sprints or leaps again. But the tick of a splash always counts as slowing, however gentle it is. A stroke doesn't cut it short | Which speed a stroke or holding still aims for |
 | Leaps | She takes off with her own velocity plus the current at that place and moment. After that, only gravity changes her flight until she meets concrete or water | How high she gets, bounces, skids and splashes, and that she's soon back in the water |
 | Notices | The turbines change only when a five-second notice runs out, and as that notice said. The flow only moves toward what the running turbines call for, and has settled before the next notice | The three flows, and how often they come round |
 | The map | All of her fat is either left or recorded. Each tick's fat is recorded for the pool that she's in, and the lake counts as the last pool. Sprints and the slowing after them go under "Sprinting", and leaps and the slowing after them under "Leaping". Any other tick goes under "Resting" if she's slow enough to rest. Nothing else goes under those three | Which square of a pool the fat goes in, and whether the other ticks are "Swimming" or "Holding still" |
@@ -88,6 +88,10 @@ tried in every pool. A test pilot shows that generated ladders can be climbed by
 openings and by mixes of the two, on generated turbine schedules. It also leaps every combination of
 wall, upwelling and eddy that can be drawn, and swims through every jet. That every ladder can be
 climbed on every schedule, by the pilot or by par, isn't proved.
+
+The advice above on going over is tried at both sizes, in every pool that a ladder can have. The
+whole program is run on a terminal that stalls at random, and has to send it every tick's picture.
+Each cell of the picture is also checked as a terminal with 16 colors is sent it.
 
 ## What's checked at run time
 Arithmetic and indexes that aren't proved safe, that she starts in the water, that each pool's wall,
