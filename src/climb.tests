@@ -1,5 +1,6 @@
 import random
 import ./gauges
+import ./helpers { recorded }
 import ./ladders { original }
 import ./pilot
 
@@ -311,17 +312,15 @@ fn Climb.watch(edit self, ticks: Int) -> List<Text> {
   seen
 }
 
-fn Climb.burned_by(self, activity: Activity) -> Int {
-  @body.burned.map((expense, fat) => if expense.activity == activity { fat } else { 0 }).sum()
-}
-
 test "slowing down from a sprint is called that, and is part of the sprint's cost" {
   var climb = Climb.new(original, 7)
   climb.obey(:burst(:sprint))
   expect climb.watch(14).all(gauge => gauge.starts_with("Sprinting"))
   expect climb.watch(5) == ["2.7", "2.2", "1.7", "1.2", "0.7"].map(speed => "Slowing {speed} m/s")
-  expect climb.burned_by(:sprinting) == 3229 and climb.body.fat == 125_000 - 3229
-  expect climb.watch(1) == ["Resting 0.2 m/s"] and climb.burned_by(:sprinting) == 3229
+  expect recorded(climb, it => it.activity is :sprinting) == 3229
+    and climb.body.fat == 125_000 - 3229
+  expect climb.watch(1) == ["Resting 0.2 m/s"]
+    and recorded(climb, it => it.activity is :sprinting) == 3229
 }
 
 test "slowing down from a splash is called that, and is part of the leap's cost" {
@@ -329,9 +328,10 @@ test "slowing down from a splash is called that, and is part of the leap's cost"
   pilot.leap(edit climb)
   expect climb.gauge() == "Slowing 1.7 m/s"
   expect climb.watch(2) == ["Slowing 1.3 m/s", "Slowing 0.9 m/s"]
-  leap = climb.burned_by(:leaping)
+  leap = recorded(climb, it => it.activity is :leaping)
   expect climb.body.fat == 125_000 - leap
-  expect climb.watch(1) == ["Holding still 0.6 m/s"] and climb.burned_by(:leaping) == leap
+  expect climb.watch(1) == ["Holding still 0.6 m/s"]
+    and recorded(climb, it => it.activity is :leaping) == leap
 }
 
 test "a splash says Slowing even if it leaves her slow enough to rest" {
@@ -342,10 +342,11 @@ test "a splash says Slowing even if it leaves her slow enough to rest" {
   }
 
   expect climb.gauge() == "In the air"
-  (strength, leaping) = (climb.body.strength, climb.burned_by(:leaping))
+  (strength, leaping) = (climb.body.strength, recorded(climb, it => it.activity is :leaping))
   climb.obey(:burst(:leap))
   expect climb.watch(1) == ["Slowing 0.3 m/s"] and body.eggs_from(climb.body.fat) == 4868
-  expect climb.body.strength == strength and climb.burned_by(:leaping) == leaping + 10
+  expect climb.body.strength == strength
+    and recorded(climb, it => it.activity is :leaping) == leaping + 10
 }
 
 test "she slows when her strength is gone, and no key changes that" {
@@ -362,7 +363,7 @@ test "she slows when her strength is gone, and no key changes that" {
     expect climb.body.strength == 0 and climb.gauge() == "Slowing {speed} m/s"
   }
 
-  expect climb.body.fat == 125_000 - climb.burned_by(:sprinting)
+  expect climb.body.fat == 125_000 - recorded(climb, it => it.activity is :sprinting)
 }
 
 // Works out what she's doing from the player's keys and from how she moves, by the rules in
@@ -449,7 +450,8 @@ test "the gauge and the account say what she's really doing, at every key and ti
     witness.see_tick(before, climb)
     witness.expect_true_gauge(climb)
     activity = if before.fish.flight is none { witness.activity(climb.fish) } else { :leaping }
-    expect climb.burned_by(activity) - before.burned_by(activity)
+    expect recorded(climb, it => it.activity == activity)
+        - recorded(before, it => it.activity == activity)
       == before.body.fat - climb.body.fat
   }
 }

@@ -1,9 +1,9 @@
 import ./ladders { original }
+import ./pilot
 
 // The current this far back from a pool's wall, and this far below its surface.
 fn current_in(level: ladder.Level, from_wall: Int, depth: Int, flow: Flow) -> Vector {
-  x = level * ladder.pool_length + ladder.wall_face - from_wall
-  at(original, Vector { x, y: original.surface(level) - depth }, flow)
+  at(original, pilot.spot(level, from_wall, depth), flow)
 }
 
 test "a jet fills each opening, and slows across the pool" {

@@ -1,9 +1,8 @@
 import random
 import ./fish { Burst }
+import ./helpers { text_of }
 import ./ladders { original }
 import ./pilot
-
-fn text_of(row: [Run]) -> Text { row.map(piece => piece.text).join("") }
 
 expect speed_text(160) == "3.2" and time_text(1300) == "1:05"
 expect text_of(bar(0, 1000, 4, amber)) == "░░░░" and text_of(bar(1, 1000, 4, amber)) == "█░░░"

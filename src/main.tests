@@ -6,6 +6,7 @@ import system { FakeEnv, FakeLog, FakeStdin, FakeStdout }
 import tasks
 import unix { FakeTerminal }
 import extra/tui
+import ./helpers { backgrounds }
 
 with Env = FakeEnv.new(),
   Log = FakeLog.new(),
@@ -114,18 +115,13 @@ test "a ladder that can't be used is refused in one line" {
   expect Log.lines.size == 1 and Log.lines[0].contains("--ladder")
 }
 
-fn background_at(frame: tui.Frame, column: Int, row: Int) -> tui.Color {
-  frame.runs()[row]
-    .flat_map(run => List.filled(run.text.char_count(), run.style.background))[column]
-}
-
 test "with 16 colors, slack water doesn't look like the eddy, the surface run or the air" {
   run_as_written()
   Env.vars["TERM"] = each("xterm", "screen", "linux")
   Env.arguments = ["--seed", "7"]
-  frame = early_frame()
-  slack = background_at(frame, 6, 9)
-  for row in [3, 8, 11] { expect background_at(frame, 29, row) != slack }
+  rows = early_frame().runs().map(row => backgrounds(row))
+  slack = rows[9][6]
+  for row in [3, 8, 11] { expect rows[row][29] != slack }
 }
 
 // Times here are counted from the Enter that starts the run, so tick 20 comes at one second.

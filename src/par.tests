@@ -1,4 +1,5 @@
 import random
+import ./helpers { recorded }
 import ./ladder { Pool }
 import ./ladders { original }
 import ./pilot
@@ -30,8 +31,7 @@ test "over ladders 1 to 100, she goes under one wall in eight, and is the better
 fn expect_easy_finish(run: Climb) {
   expect run.ending() == :reached_lake
   for pool in 0..ladder.pool_count {
-    burned = run.body.burned.map((expense, fat) => if expense.pool == pool { fat } else { 0 })
-    expect burned.sum() < body.full_fat / ladder.pool_count
+    expect recorded(run, it => it.pool == pool) < body.full_fat / ladder.pool_count
   }
 }
 

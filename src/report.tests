@@ -1,9 +1,10 @@
 import random
 import ./climb { Route }
+import ./helpers { recorded }
 import ./ladders { original }
 import ./pilot
 
-fn text_of(climb: Climb) -> Text {
+fn page_of(climb: Climb) -> Text {
   var frame = Frame.new(size)
   draw(edit frame, climb, par: 3675)
   frame.text()
@@ -35,7 +36,7 @@ test standing {
 test "the pools and the activities each account for all of the fat" {
   route = each(Route.all)
   climb = pilot.play(each(1..4), route)
-  text = text_of(climb)
+  text = page_of(climb)
   lines = text.lines()
   by_pool = percentages_in(lines[..=map_bottom])
   by_activity = percentages_in(lines[map_bottom + 1..])
@@ -49,7 +50,7 @@ test "the pools and the activities each account for all of the fat" {
 test "a fish that starved where it started has one hot square, and no eggs" {
   var climb = Climb.new(original, 1)
   pilot.wait_until(edit climb, _ => false)
-  text = text_of(climb)
+  text = page_of(climb)
   expect text.contains("ran out after 10:25, and she lays no eggs")
   expect text.lines()[map_bottom - 3].starts_with("    ·█······│")
   expect text.contains("little ░░▒▒▓▓██ much")
@@ -72,10 +73,6 @@ fn is_share_of(fat: Int, word: Str) -> Bool {
   word == "{fat / 1250}%" or word == "{fat.ceil_div(1250)}%"
 }
 
-fn recorded(climb: Climb, is_wanted: fn(Expense) -> Bool) -> Size {
-  climb.body.burned.map((expense, fat) => if is_wanted(expense) { fat } else { 0 }).sum()
-}
-
 // Each pair is some fat that was burned, and the share that's shown for it.
 fn expect_in_order(shown: [(Int, Int)]) {
   expect shown.sorted().map(((_, share)) => share).is_sorted()
@@ -86,7 +83,7 @@ fn expect_true_map(climb: Climb) {
     List.filled_by(8, pool => (recorded(climb, it => it.pool == pool), share_of_pool(climb, pool)))
   )
 
-  lines = text_of(climb).lines().map(line => line.pad_end(80).char_list())
+  lines = page_of(climb).lines().map(line => line.pad_end(80).char_list())
   for pool in 0..8 {
     (left, top) = (first_square.0 + 9 * pool, first_square.1 - pool)
     for row in 0..4 {
@@ -114,7 +111,7 @@ fn expect_true_account(climb: Climb) {
     ("Left over", climb.body.fat),
   ]
 
-  text = text_of(climb)
+  text = page_of(climb)
   for row, (label, fat) in account {
     line = text.lines()[16 + row].trim()
     expect line.starts_with(label) and line.words().any(word => is_share_of(fat, word))
@@ -144,7 +141,7 @@ test "the report of a run that passed its walls both ways is true" {
   expect_true_account(climb)
 
   (eggs, time) = (climb.body.fat.ceil_div(25), gauges.time_text(climb.ticks))
-  text = text_of(climb)
+  text = page_of(climb)
   expect text.lines()[0].trim()
     == "She reached the lake in {time}, with {eggs.with_commas()} of her 5,000 eggs left to lay."
   expect text.lines()[1].count("●") == eggs.ceil_div(100)
@@ -152,7 +149,7 @@ test "the report of a run that passed its walls both ways is true" {
 
 // The percentage under a pool on the map.
 fn share_of_pool(climb: Climb, pool: Int) -> Int {
-  text = text_of(climb)
+  text = page_of(climb)
   percentages_in([text.lines()[first_square.1 - pool + 4]])[0]
 }
 

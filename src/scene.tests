@@ -1,4 +1,5 @@
 import ./fish { Burst }
+import ./helpers { backgrounds, places_of }
 import ./ladders { original }
 import ./par
 import ./pilot
@@ -52,11 +53,6 @@ test "a frame with room for it gets a picture twice the size" {
   var frame = Frame.new(size)
   draw(edit frame, Climb.new(original, 1), center_of(original, 0), shows_guide: true)
   expect frame.text().contains(fish)
-}
-
-// The background of each cell in a row.
-fn backgrounds(row: [tui.Run]) -> List<Color> {
-  row.flat_map(run => List.filled(run.text.char_count(), run.style.background))
 }
 
 test "the darkest water is just the water that's slack enough to rest in" {
@@ -159,19 +155,6 @@ test "on any ladder, the guide is true at each wall, and the leap stays in the p
   expect climb.level() == level + 1 and picture(climb).any(line => line.contains("°"))
 }
 
-// The column and the row of each cell that has one of these characters.
-fn places_of(frame: Frame, chars: [Char]) -> List<(Int, Int)> {
-  var places = List<(Int, Int)>()
-  text = frame.text()
-  for row, line in text.lines() {
-    for column, char in line.char_list() {
-      if chars.has(char) { places.push((column, row)) }
-    }
-  }
-
-  places
-}
-
 fn would_leave_water(climb: Climb) -> Bool {
   var leaper = copy climb
   leaper.obey(:burst(:leap))
@@ -207,7 +190,8 @@ test "the guide can be seen whenever it's due, however deep or tired she is" (
       viewport = viewport_for(frame, climb, camera, :ansi256)
       (column, top_row) =
         viewport.cell_of(Vector { ..climb.fish.position, y: on.surface(climb.level()) - 1 })
-      expect guide == [(column, top_row - 1)] and places_of(frame, ['×']) == guide
+      above = (column + 1, top_row)  // The viewport counts from 0, and `places_of` from 1.
+      expect guide == [above] and places_of(frame, ['×']) == guide
     }
   }
 }

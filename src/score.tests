@@ -1,4 +1,5 @@
 import random
+import ./helpers { recorded }
 import ./ladders { original }
 import ./par
 import ./pilot
@@ -32,7 +33,7 @@ fn expect_every_egg(climb: Climb) {
   card = legs(climb)
   expect card.map(leg => leg.cost else 0).sum() == 5000 - climb.eggs()
   for pool, leg in card {
-    fat = climb.body.burned.map((expense, fat) => if expense.pool == pool { fat } else { 0 }).sum()
+    fat = recorded(climb, it => it.pool == pool)
     expect [fat / 25, fat.ceil_div(25)].has(leg.cost else 0)
     expect (leg.route is not none) == (pool < climb.level())
   }

@@ -1,9 +1,10 @@
 import ./climb { Route }
+import ./helpers { recorded }
 import ./ladders { original }
 import ./par
 import ./pilot
 
-fn text_of(climb: Climb, par_run: Climb) -> Text {
+fn page_of(climb: Climb, par_run: Climb) -> Text {
   var frame = Frame.new(report.size)
   draw(edit frame, climb, par_run)
   frame.text()
@@ -11,13 +12,13 @@ fn text_of(climb: Climb, par_run: Climb) -> Text {
 
 // The eight pools' rows and the totals, with one space between words.
 fn rows_of(climb: Climb, par_run: Climb) -> List<Text> {
-  text_of(climb, par_run).lines()[5..14].map(line => line.words().list().join(" "))
+  page_of(climb, par_run).lines()[5..14].map(line => line.words().list().join(" "))
 }
 
 test "a fish that pressed nothing lost every egg in Tailrace, and no row is marked" {
   var climb = Climb.new(original, 7)
   pilot.wait_until(edit climb, _ => false)
-  expect text_of(climb, par.play(original, 7)).trim_end() == """
+  expect page_of(climb, par.play(original, 7)).trim_end() == """
         Her fat ran out after 10:25, and she lays no eggs.
         Rest in the dark water, and don't linger in a jet.
         Par is 3,737 eggs, so she's 3,737 behind par.
@@ -39,10 +40,6 @@ test "a fish that pressed nothing lost every egg in Tailrace, and no row is mark
 
 fn number_in(word: Str) -> Int { word.replace(",", "").to_int() else panic("{word}") }
 
-fn burned_in(climb: Climb, pool: Int) -> Int {
-  climb.body.burned.map((expense, fat) => if expense.pool == pool { fat } else { 0 }).sum()
-}
-
 test "each row is true of both runs, and they add up to the totals" (
   number: u32,
   seed: u32,
@@ -59,8 +56,8 @@ test "each row is true of both runs, and they add up to the totals" (
     [my_route, my_cost, her_route, her_cost, difference] =
       cells.words().list() else panic("{cells}")
     expect my_route == routes[at].name and her_route == par_run.routes[at].name
-    expect (number_in(my_cost) * 25 - burned_in(climb, at)).abs() < 25
-    expect (number_in(her_cost) * 25 - burned_in(par_run, at)).abs() < 25
+    expect (number_in(my_cost) * 25 - recorded(climb, it => it.pool == at)).abs() < 25
+    expect (number_in(her_cost) * 25 - recorded(par_run, it => it.pool == at)).abs() < 25
     expect number_in(difference) == number_in(my_cost) - number_in(her_cost)
     mine.push(number_in(my_cost))
     hers.push(number_in(her_cost))

@@ -1,6 +1,8 @@
 // A Session runs the view with no terminal.
 import random
 import ./app { Screen }
+import ./body { Expense }
+import ./helpers { places_of, recorded, text_of }
 import ./ladder
 import ./ladders { original }
 import ./par
@@ -15,9 +17,11 @@ fn Player.new() -> Player {
   player
 }
 
-fn Player.screen(edit self) -> Text {
-  @session.render((edit provider) => with ui.View = edit provider { show(edit @app) }).text()
+fn Player.frame(edit self) -> Frame {
+  @session.render((edit provider) => with ui.View = edit provider { show(edit @app) })
 }
+
+fn Player.screen(edit self) -> Text { @frame().text() }
 
 fn Player.press(edit self, keys: Str) {
   @session.send_keys(keys)
@@ -80,8 +84,6 @@ test "each change of the turbines is on the screen for the five seconds before i
   }
 }
 
-fn words_of(row: [Run]) -> Text { row.map(piece => piece.text).join("").trim() }
-
 test "the screen shows the gauges of the run that's being played" {
   var player = Player.new()
   player.press("f")
@@ -89,9 +91,9 @@ test "the screen shows the gauges of the run that's being played" {
   (screen, run) = (player.screen(), player.app.climb)
   lines = screen.lines()
   expect run.station.notice() is not none
-  expect lines[0].trim() == words_of(gauges.place_row(run))
-  expect lines[1].trim() == words_of(gauges.station_row(run.station, run.ticks))
-  expect lines[22].trim() == words_of(gauges.body_row(run))
+  expect lines[0].trim() == text_of(gauges.place_row(run)).trim()
+  expect lines[1].trim() == text_of(gauges.station_row(run.station, run.ticks)).trim()
+  expect lines[22].trim() == text_of(gauges.body_row(run)).trim()
 }
 
 test "the game waits while the screen is too small" {
@@ -556,16 +558,6 @@ fn Player.tired() -> Player {
   player
 }
 
-fn Player.fat_spent_resting(self, pool: Int) -> Int {
-  @app.climb.body.burned
-    .map((expense, fat) => if expense.pool == pool and expense.activity is :resting {
-      fat
-    } else {
-      0
-    })
-    .sum()
-}
-
 // A station can't be compared whole, so this goes by what it shows.
 fn expect_same_game(one: App, other: App) {
   (run, other_run) = (one.climb, other.climb)
@@ -583,14 +575,19 @@ fn Player.expect_no_skip(edit self) {
   expect @screen() == screen
 }
 
+fn is_rest_in_tailrace(expense: Expense) -> Bool {
+  expense.pool == 0 and expense.activity is :resting
+}
+
 test "Z skips to a full sprint, and she pays for every tick" {
   var player = Player.tired()
   expect player.reading() == (50, "4,885", "Resting") and player.screen().contains("0:02")
-  (fat, rested) = (player.app.climb.body.fat, player.fat_spent_resting(0))
+  (fat, rested) = (player.app.climb.body.fat, recorded(player.app.climb, is_rest_in_tailrace))
   player.press(each("z", "Z"))
   expect player.reading() == (117, "4,859", "Resting") and player.screen().contains("0:05")
   expect player.app.climb.body.strength == 1000 and player.app.climb.body.fat == fat - 670
-  expect player.fat_spent_resting(0) == rested + 670 and player.screen().contains("Tailrace")
+  expect recorded(player.app.climb, is_rest_in_tailrace) == rested + 670
+    and player.screen().contains("Tailrace")
 
   player.expect_no_skip()
   player.wait(1)
@@ -728,7 +725,7 @@ test "a notice that stops a skip is up for five whole seconds, however late in a
 // Whether Z has anything to skip, going by the words on the gauges.
 fn is_dull(app: App) -> Bool {
   (body_row, station_row) =
-    (words_of(gauges.body_row(app.climb)), words_of(gauges.station_row(app.climb.station, 0)))
+    (text_of(gauges.body_row(app.climb)), text_of(gauges.station_row(app.climb.station, 0)))
   app.screen is :playing
     and body_row.contains("Resting")
     and app.climb.body.strength < 1000
@@ -800,19 +797,6 @@ test "the row of keys and the help tell of Z, and show whole at 80 by 24" {
   }
 }
 
-// The column and the row of each cross on the screen, counted from 1.
-fn Player.crosses(edit self) -> List<(Int, Int)> {
-  var places = List<(Int, Int)>()
-  screen = @screen()
-  for row, text in screen.lines() {
-    for column, char in text.char_list() {
-      if char == '×' { places.push((column + 1, row + 1)) }
-    }
-  }
-
-  places
-}
-
 test "the guide is one cross above her while she's too tired to break the surface" {
   var player = Player.on(0, 6)
   player.press("\r")
@@ -824,13 +808,13 @@ test "the guide is one cross above her while she's too tired to break the surfac
 
   expect player.reading() == (80, "4,729", "Resting")
   expect player.screen().lines()[10].char_list()[35] is '(' | ')'
-  expect player.crosses() == [(36, 8)]
+  expect places_of(player.frame(), ['×']) == [(36, 8)]
   player.press("g")
-  expect player.crosses().is_empty()
+  expect places_of(player.frame(), ['×']).is_empty()
   player.press("g")
-  expect player.crosses() == [(36, 8)]
+  expect places_of(player.frame(), ['×']) == [(36, 8)]
 
   player.wait(20)
-  arc = player.crosses()
+  arc = places_of(player.frame(), ['×'])
   expect arc.size == 13 and arc.all(((column, _)) => column != 36)
 }
