@@ -4,8 +4,43 @@ import ./helpers { recorded }
 import ./ladders { original }
 import ./pilot
 
+// A run in which she's put at `position` as soon as the flow is `flow`. She came over each wall
+// behind her, unless `routes` says otherwise.
+pub fn placed(
+  position: Vector,
+  flow: station.Flow = 100,
+  on: Ladder = original,
+  seed: Int = 1,
+  routes: List<Route>? = none,
+) -> Climb {
+  var climb = Climb.new(on, seed)
+  pilot.wait_until(edit climb, now => now.station.flow == flow)
+  Climb {
+    ..climb,
+    fish: Fish.new(on, position),
+    routes: routes else List.filled(ladder.level_at(position.x), Route.over),
+  }
+}
+
+// The same run, but with all of her fat burned where she is, apart from `fat`.
+pub fn with_fat(climb: Climb, fat: Size) -> Climb {
+  var lean = copy climb
+  expense = expense_at(climb.ladder(), climb.fish.position, :holding)
+  while lean.body.fat > fat {
+    lean.body.exert(if (lean.body.fat - fat) % 10 == 0 { none } else { 16 }, expense)
+  }
+
+  lean
+}
+
 fn Climb.wait(edit self, seconds: Int) {
   for _ in 0..seconds * station.ticks_per_second { @tick() }
+}
+
+// What the gauge says that she's doing, and how fast.
+fn Climb.gauge(self) -> Text {
+  row = gauges.body_row(self)
+  row[row.size - 1].text.trim()
 }
 
 test "the ladder can be climbed by leaps alone, or by the openings alone" (
@@ -24,11 +59,7 @@ test "the ladder can be climbed by any mix of the two" (seed: Int, routes: [Rout
 
 // The fat that two seconds of holding still cost at this spot in the first pool.
 fn cost_of_holding(from_wall: Int, depth: Int) -> Int {
-  var climb = Climb {
-    ..Climb.new(original, 1),
-    fish: Fish.new(original, pilot.spot(0, from_wall, depth)),
-  }
-
+  var climb = placed(pilot.spot(0, from_wall, depth))
   climb.wait(1)
   (position, fat) = (climb.fish.position, climb.body.fat)
   climb.wait(2)
@@ -44,9 +75,7 @@ test "holding still costs far more in the jet than in a corner" {
 // The second pool's jet is 85 with the turbines off, and 153 with both running.
 test "a sprint that gets through an opening in calm water fails in a surge" {
   (flow, level) = each((100, 2), (180, 1))
-  var climb = Climb.new(original, 1)
-  pilot.wait_until(edit climb, now => now.station.flow == flow)
-  climb = Climb { ..climb, fish: Fish.new(original, pilot.spot(1, 300, 1500)), routes: [:over] }
+  var climb = placed(pilot.spot(1, 300, 1500), flow)
   for _ in 0..40 {
     climb.obey(:burst(:sprint))
     climb.tick()
@@ -69,25 +98,13 @@ test "a sprint that's kept up lasts just until the strength is gone" {
 }
 
 test "a fish that dawdles behind an opening in a surge is swept back down" {
-  var climb = Climb.new(original, 1)
-  pilot.wait_until(edit climb, now => now.station.flow == 180)
-  climb = Climb {
-    ..climb,
-    fish: Fish.new(original, pilot.spot(1, -450, 1500)),
-    routes: [:over, :under],
-  }
-
+  var climb = placed(pilot.spot(1, -450, 1500), flow: 180, routes: [:over, :under])
   climb.wait(2)
   expect climb.level() == 1 and climb.routes == [:over]
 }
 
 test "fat is put on the map where it's burned" {
-  var climb = Climb {
-    ..Climb.new(original, 1),
-    fish: Fish.new(original, pilot.spot(2, 300, 500)),
-    routes: [:over, :over],
-  }
-
+  var climb = placed(pilot.spot(2, 300, 500))
   climb.wait(1)
   expect climb.body.burned
     == Map.of_pairs([(Expense { pool: 2, column: 7, row: 1, activity: :resting }, 200)])
@@ -134,11 +151,7 @@ table activity_after(depth: Int, command: Command?) -> Activity {
 
 test "fat is put down to what the player is doing" (command: Command?) {
   depth = each(500, 1500)
-  var climb = Climb {
-    ..Climb.new(original, 1),
-    fish: Fish.new(original, pilot.spot(0, 300, depth)),
-  }
-
+  var climb = placed(pilot.spot(0, 300, depth))
   if command is some(given) { climb.obey(given) }
   for _ in 0..4 { climb.tick() }
   expect climb.activity() == activity_after(depth, command)
@@ -187,12 +200,8 @@ test "she never moves far enough in a tick to pass through a wall" (seed: Int) {
   on = each(original, ladders.numbered(u32.wrap(seed)))
   var rng = random.new(seed)
   level = rng.below(ladder.pool_count)
-  var climb = Climb {
-    ..Climb.new(on, seed),
-    fish: Fish.new(on, pilot.spot(level, rng.between(300, 4900), rng.between(100, 1600), on)),
-    routes: List.filled(level, Route.over),
-  }
-
+  position = pilot.spot(level, rng.between(300, 4900), rng.between(100, 1600), on)
+  var climb = placed(position, 100, on, seed)
   while climb.ending() is none {
     from = climb.fish.position
     pilot.flail(edit climb, edit rng)
@@ -205,12 +214,7 @@ test "she never moves far enough in a tick to pass through a wall" (seed: Int) {
 // cross it.
 test "a hop that falls back onto a wall doesn't leave the fish lying there" {
   delay = each(0..10)
-  var climb = Climb {
-    ..Climb.new(original, 1),
-    fish: Fish.new(original, pilot.spot(1, 4700, 50)),
-    routes: [:over],
-  }
-
+  var climb = placed(pilot.spot(1, 4700, 50))
   for _ in 0..20 {
     climb.obey(:steer(:downstream))
     climb.obey(:steer(:up))
@@ -239,20 +243,6 @@ test "a leap goes just where its forecast said, unless the fish turns back" {
   expect climb.fish.flight is none and forecast.path.any(point => point.y > 0)
   expect forecast.path[forecast.path.size - 2].y >= 0  // It ends at the splash.
   expect forecast.clears_wall == clears_wall and (climb.level() == 1) == clears_wall
-}
-
-// What the gauge says that she's doing, and how fast.
-fn Climb.gauge(self) -> Text {
-  row = gauges.body_row(self)
-  row[row.size - 1].text.trim()
-}
-
-// A run in which she's put at `position` as soon as the flow is `flow`.
-pub fn placed(position: Vector, flow: station.Flow = 100, on: Ladder = original) -> Climb {
-  var climb = Climb.new(on, 1)
-  pilot.wait_until(edit climb, now => now.station.flow == flow)
-  routes = List.filled(ladder.level_at(position.x), Route.over)
-  Climb { ..climb, fish: Fish.new(on, position), routes }
 }
 
 fn Climb.hold(edit self, key: Direction?, ticks: Int) {
@@ -473,15 +463,4 @@ test "the same keys go just as far as they always have on the original ladder" {
   }
 
   expect (climb.ticks, climb.fish.position) == by_flailing
-}
-
-// The same run, but with all of her fat burned where she is, apart from `fat`.
-pub fn with_fat(climb: Climb, fat: Size) -> Climb {
-  var lean = copy climb
-  expense = expense_at(climb.ladder(), climb.fish.position, :holding)
-  while lean.body.fat > fat {
-    lean.body.exert(if (lean.body.fat - fat) % 10 == 0 { none } else { 16 }, expense)
-  }
-
-  lean
 }

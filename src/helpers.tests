@@ -1,4 +1,7 @@
 // Ways for the tests to read a run or a screen. They share no code with what they check.
+//
+// A helper that needs a module's private names is at the top of that module's own tests, as in
+// app.tests, climb.tests, ladders.tests and scene.tests.
 import extra/tui { Color, Frame, Run }
 import ./body { Expense }
 import ./climb { Climb }

@@ -2,6 +2,33 @@ import ./climb { Climb, Route }
 import ./fish { Burst }
 import ./pilot
 
+// Every wall, upwelling and eddy that a ladder other than 0 can have.
+pub fn drawable_pools() -> List<Pool> {
+  var pools = List<Pool>()
+  for wall_height in [600, 800, 1000] {
+    (least, most) = upwellings_for(wall_height)
+    for upwelling in least..=most {
+      for eddy in 8..=40 {
+        for upwelling_at in [1000, 1100, 1200] {
+          pools.push(Pool { title: "", wall_height, jet: 95, eddy, upwelling, upwelling_at })
+        }
+      }
+    }
+  }
+
+  pools
+}
+
+// The highest that any leap goes in calm water: at its full speed, from the upwelling's peak.
+fn calm_height(pool: Pool) -> Int {
+  var height = 0, velocity = Burst.leap.swim.y + pool.upwelling
+  while velocity > 0 { (height, velocity) = (height + velocity, velocity - 16) }
+  height
+}
+
+// Whether any leap at all could be high enough in calm water.
+pub fn is_within_calm_reach(pool: Pool) -> Bool { calm_height(pool) >= pool.wall_height }
+
 type Other = u32 where it > 0
 
 fn walls_and_jets(number: u32) -> List<(Int, Int)> {
@@ -14,13 +41,6 @@ expect titles.all(title => title.size <= "Counting Window".size)
 
 test "no two of the first thousand ladders have the same walls and jets" {
   expect Set.of(List.filled_by(1000, number => walls_and_jets(u32(number)))).size == 1000
-}
-
-// The highest that any leap goes in calm water: at its full speed, from the upwelling's peak.
-fn calm_height(pool: Pool) -> Int {
-  var height = 0, velocity = Burst.leap.swim.y + pool.upwelling
-  while velocity > 0 { (height, velocity) = (height + velocity, velocity - 16) }
-  height
 }
 
 // A run that has come to the middle of `first`, well before the turbines start.
@@ -141,23 +161,3 @@ test "at every wall that can be drawn, a player has 0.4 seconds to act on the gu
 
   expect chances >= 8
 }
-
-// Every wall, upwelling and eddy that a ladder other than 0 can have.
-pub fn drawable_pools() -> List<Pool> {
-  var pools = List<Pool>()
-  for wall_height in [600, 800, 1000] {
-    (least, most) = upwellings_for(wall_height)
-    for upwelling in least..=most {
-      for eddy in 8..=40 {
-        for upwelling_at in [1000, 1100, 1200] {
-          pools.push(Pool { title: "", wall_height, jet: 95, eddy, upwelling, upwelling_at })
-        }
-      }
-    }
-  }
-
-  pools
-}
-
-// Whether any leap at all could be high enough in calm water.
-pub fn is_within_calm_reach(pool: Pool) -> Bool { calm_height(pool) >= pool.wall_height }

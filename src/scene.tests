@@ -4,6 +4,12 @@ import ./ladders { original }
 import ./par
 import ./pilot
 
+// How much of the world a row covers on a screen of this size, four of whose rows are gauges.
+pub fn row_height(screen: (Int, Int)) -> Int {
+  frame = Frame.new((screen.0, screen.1 - 4))
+  viewport_for(frame, Climb.new(original, 1), center_of(original, 0), :ansi256).cell.y
+}
+
 fn picture(climb: Climb) -> List<Text> {
   var frame = Frame.new((80, 20))
   draw(edit frame, climb, center_of(climb.ladder(), climb.level()), shows_guide: true)
@@ -260,10 +266,4 @@ test "with 16 colors, she stands out wherever she swims, on any ladder" (number:
     pilot.swim_to(edit climb, pilot.spot(0, rng.between(300, 4900), rng.below(1700), on))
     expect_clear_in_16_colors(climb, 0, (80, 20))
   }
-}
-
-// How much of the world a row covers on a screen of this size, four of whose rows are gauges.
-pub fn row_height(screen: (Int, Int)) -> Int {
-  frame = Frame.new((screen.0, screen.1 - 4))
-  viewport_for(frame, Climb.new(original, 1), center_of(original, 0), :ansi256).cell.y
 }
