@@ -7,6 +7,7 @@ import tasks
 import unix { FakeTerminal }
 import extra/tui
 import ./helpers { backgrounds }
+import ./player { Player }
 
 with Env = FakeEnv.new(),
   Log = FakeLog.new(),
@@ -222,19 +223,6 @@ test "a notice that's up during a stall counts down from where it was" {
   for seconds in 1..=4 { expect time_shown(pictures, "to 180% in {seconds} s") == 1s }
 }
 
-// The same run as `play_through` plays, with no terminal or clock.
-type Model { app: App, session: ui.Session }
-
-fn Model.new() -> Model {
-  var model = Model { app: App.new(ladders.original, 7), session: ui.Session.new((80, 24)) }
-  model.app.resume()
-  model
-}
-
-fn Model.screen(edit self) -> Text {
-  @session.render((edit provider) => with ui.View = edit provider { view.show(edit @app) }).text()
-}
-
 // Short stalls that follow each other closely are a slow link.
 fn draw_stalls(edit rng: random.Rng) -> List<Stall> {
   var stalls = List<Stall>(), time = 0s
@@ -256,7 +244,7 @@ test "whenever the terminal stalls, it gets every tick's picture, and each for i
   stalls = draw_stalls(edit rng)
   flows_from = stalls[stalls.size - 1].to
   pictures = play_through(stalls, [], end: flows_from + 500ms)
-  var model = Model.new()
+  var model = Player.started(0, 7)  // the same run, with no terminal or clock
   for picture in pictures {
     expect picture.text == model.screen()
     model.app.tick()
@@ -280,14 +268,16 @@ const some_keys: List<Text> = [
 
 test "keys that wait out a stall do just what they'd have done one by one" (seed: Int) {
   set_time_limit(120s)
-  var rng = random.new(seed), model = Model.new(), keys = List<(Duration, Str)>(), time = 100ms
+  var rng = random.new(seed)
+  var model = Player.started(0, 7)
+  var keys = List<(Duration, Str)>()
+  var time = 100ms
   model.app.tick()  // The stall holds up this tick's picture.
   for _ in 0..rng.between(1, 8) {
     key = some_keys[rng.below(some_keys.size)]
     keys.push((time, key))
     time += Duration.from_ms(rng.between(60, 400))
-    model.session.send_keys(key)
-    _ = model.screen()
+    model.press(key)
   }
 
   keys.push((time, "x"))  // This does nothing, but a last Esc would be read a little late.

@@ -1,39 +1,10 @@
-// A Session runs the view with no terminal.
 import random
 import ./app { Screen }
 import ./body { Expense }
 import ./helpers { places_of, recorded, text_of }
-import ./ladder
 import ./ladders { original }
 import ./par
-
-type Player { app: App, session: ui.Session }
-
-// A player who has just started a run.
-fn Player.new() -> Player {
-  var player = Player { app: App.new(original, 1), session: ui.Session.new((80, 24)) }
-  _ = player.screen()
-  player.press("\r")
-  player
-}
-
-fn Player.frame(edit self) -> Frame {
-  @session.render((edit provider) => with ui.View = edit provider { show(edit @app) })
-}
-
-fn Player.screen(edit self) -> Text { @frame().text() }
-
-fn Player.press(edit self, keys: Str) {
-  @session.send_keys(keys)
-  _ = @screen()
-}
-
-fn Player.wait(edit self, ticks: Int) {
-  for _ in 0..ticks {
-    @session.advance(tick_time)
-    _ = @screen()
-  }
-}
+import ./player { Player, arrows, key_to_press }
 
 // A stroke is 280 mm, and going upstream the edge of the eddy adds one more.
 test "the arrows and WASD steer" {
@@ -48,7 +19,7 @@ test "the arrows and WASD steer" {
     ("s", 0, -200),
     ("\x1b[B", 0, -200),
   )
-  var player = Player.new()
+  var player = Player.started()
   from = player.app.climb.fish.position
   player.press(keys)
   player.wait(10)
@@ -57,7 +28,7 @@ test "the arrows and WASD steer" {
 }
 
 test "F sprints and Space leaps" {
-  var player = Player.new()
+  var player = Player.started()
   player.press("f")
   expect player.app.climb.fish.burst == :sprint
   player.press(" ")
@@ -65,7 +36,7 @@ test "F sprints and Space leaps" {
 }
 
 test "each change of the turbines is on the screen for the five seconds before it" {
-  var player = Player.new(), shown_for = 0, changes = 0
+  var player = Player.started(), shown_for = 0, changes = 0
   while changes < 3 {
     turbines = player.app.climb.station.turbines
     screen = player.screen()
@@ -85,7 +56,7 @@ test "each change of the turbines is on the screen for the five seconds before i
 }
 
 test "the screen shows the gauges of the run that's being played" {
-  var player = Player.new()
+  var player = Player.started()
   player.press("f")
   player.wait(145)  // A notice is up by now, whatever the seed.
   (screen, run) = (player.screen(), player.app.climb)
@@ -97,7 +68,7 @@ test "the screen shows the gauges of the run that's being played" {
 }
 
 test "the game waits while the screen is too small" {
-  var player = Player.new()
+  var player = Player.started()
   player.session.resize(each((79, 24), (80, 23), (1, 1)))
   _ = player.screen()  // The real loop redraws at a resize, too.
   player.wait(10)
@@ -110,13 +81,13 @@ test "the game waits while the screen is too small" {
 }
 
 test "nothing happens until the player starts" {
-  var player = Player { app: App.new(original, 1), session: ui.Session.new((80, 24)) }
+  var player = Player.new()
   player.wait(10)
   expect player.screen().contains("UP THE FISH LADDER") and player.app.climb.ticks == 0
 }
 
 test "a pause stops the run, and takes it up where it was" {
-  var player = Player.new()
+  var player = Player.started()
   player.wait(5)
   player.press(each("p", "q", "\x1b"))
   player.press("f")
@@ -128,17 +99,15 @@ test "a pause stops the run, and takes it up where it was" {
 }
 
 test "Esc pauses even if a stroke follows it at once" {
-  var player = Player.new()
+  var player = Player.started()
   player.press("\x1bd")
   expect player.screen().contains("Paused")
 }
 
-const arrows: List<Text> = ["\x1b[A", "\x1b[B", "\x1b[C", "\x1b[D", "\x1bOA", "\x1bOC"]
-
 test "a key that pauses does so whichever key comes just before or after it" {
   pause = each("p", "q", "\x1b")
   other = each(arrows + "wasdfgzWASDFGZx".char_list().map(char => "{char}"))
-  var player = Player.new()
+  var player = Player.started()
   player.wait(1)
   player.press(each("{pause}{other}", "{other}{pause}"))
   player.wait(1)
@@ -147,7 +116,7 @@ test "a key that pauses does so whichever key comes just before or after it" {
 
 // These would undo a pause, or end the run, if they were taken as a second key.
 test "what arrives along with Esc does nothing but pause" {
-  var player = Player.new()
+  var player = Player.started()
   player.wait(1)
   player.press("\x1b" + each(" ", "\r", "p", "q", "r", "\x1b"))
   player.wait(1)
@@ -155,26 +124,11 @@ test "what arrives along with Esc does nothing but pause" {
   expect not player.session.has_quit()
 }
 
-fn Player.starve(edit self) {
-  while @app.screen is :playing { @app.tick() }
-}
-
 test "the report stays up while the player is still pressing the game's keys" {
-  var player = Player.new()
+  var player = Player.started()
   player.starve()
   player.press(" fwasd\x1b[C")
   expect player.screen().contains("Where her fat went") and player.screen().contains("seed 1\n")
-}
-
-fn Player.at(screen: Screen) -> Player {
-  var player = Player { app: App.new(original, 1), session: ui.Session.new((80, 24)) }
-  _ = player.screen()
-  if screen is not :title { player.press("\r") }
-  player.wait(2)
-  if screen is :paused { player.press("p") }
-  if screen is :report { player.starve() }
-  expect player.app.screen == screen and not player.session.has_quit()
-  player
 }
 
 test "Q quits from the title, a pause and the report" {
@@ -184,7 +138,7 @@ test "Q quits from the title, a pause and the report" {
 }
 
 test "R starts over from a pause, and the guide stays as the player left it" {
-  var player = Player.new()
+  var player = Player.started()
   player.press("g")
   player.wait(5)
   player.press("pr")
@@ -197,7 +151,7 @@ test "R starts over from a pause, and the guide stays as the player left it" {
 test "R runs the same turbines again, and Enter draws new ones" {
   (key, seed) = each(("r", 1), ("\r", 77))
   Random.below.answer_next(77)
-  var player = Player.new()
+  var player = Player.started()
   player.starve()
   player.press(key)
   expect player.app.screen is :playing and player.app.seed == seed
@@ -205,7 +159,7 @@ test "R runs the same turbines again, and Enter draws new ones" {
 }
 
 test "a player who follows the guide clears the first wall, and G hides it" {
-  var player = Player.new()
+  var player = Player.started()
   while not player.screen().contains("●") {
     expect player.app.climb.ticks < 100
     player.press("d")
@@ -219,26 +173,9 @@ test "a player who follows the guide clears the first wall, and G hides it" {
   expect player.screen().contains("Alder Pool")
 }
 
-// She rides the eddy toward the upwelling and leaps when the guide says so. If it doesn't, she
-// waits in the corner by the wall until she's rested and the surge is on, and goes back to try
-// again.
-fn key_to_press(run: climb.Climb, screen: Str, edit is_backing_off: Bool) -> Str {
-  from constants
-
-  if screen.contains("●") { return " " }
-  position = run.fish.position
-  (along, depth) = (ladder.along_pool(position.x), run.ladder().surface_at(position.x) - position.y)
-  if along < 3200 { is_backing_off = false }
-  if along > 4800 and run.body.strength > 600 and run.station.flow == 180 { is_backing_off = true }
-  if run.fish.is_leaping() { return "" }
-  if depth < 600 { return "s" }
-  if depth > 900 { return "w" }
-  if is_backing_off { "a" } else if along > 4800 { "" } else { "d" }
-}
-
 test "a whole run, played by its keys, keeps the fish in view and ends in the report" {
   set_time_limit(120s)
-  var player = Player.new(), is_backing_off = false
+  var player = Player.started(), is_backing_off = false
   player.session.resize(each((80, 24), (128, 44)))
   while player.app.screen is :playing {
     screen = player.screen()
@@ -251,7 +188,7 @@ test "a whole run, played by its keys, keeps the fish in view and ends in the re
 }
 
 test "random keys and resizes never hide the fish or a notice while the clock runs" (seed: Int) {
-  var player = Player.new(), rng = random.new(seed)
+  var player = Player.started(), rng = random.new(seed)
   for _ in 0..25 {
     if rng.chance(0.2) {
       player.session.resize((rng.between(78, 100), rng.between(23, 30)))
@@ -269,13 +206,8 @@ test "random keys and resizes never hide the fish or a notice while the clock ru
   }
 }
 
-fn Player.resize(edit self, size: (Int, Int)) {
-  @session.resize(size)
-  _ = @screen()
-}
-
 test "a run survives R, Enter and Space on a screen that's too small" {
-  var player = Player.new()
+  var player = Player.started()
   player.wait(60)
   fat = player.app.climb.body.fat
   player.resize((60, 20))
@@ -288,7 +220,7 @@ test "a run survives R, Enter and Space on a screen that's too small" {
 }
 
 test "the report survives Enter and R on a screen that's too small, and Q still quits" {
-  var player = Player.new()
+  var player = Player.started()
   player.starve()
   closing = player.screen()
   player.resize((60, 20))
@@ -339,31 +271,13 @@ test "Q quits at once from a screen that's too small, whatever it hides" {
 }
 
 test "a key that's typed before the first frame still counts" {
-  var player = Player { app: App.new(original, 1), session: ui.Session.new((80, 24)) }
+  var player = Player.new()
   player.press("\r")
   expect player.app.screen is :playing
 }
 
-fn Player.on(number: u32, seed: u32) -> Player {
-  var player = Player {
-    app: App.new(ladders.numbered(number), seed),
-    session: ui.Session.new((80, 24)),
-  }
-
-  _ = player.screen()
-  player
-}
-
-// The ladder's number and the seed, if they're on the screen as they are in the game.
-fn Player.numbers(edit self) -> (Int, Int) {
-  (number, seed) = (@app.climb.ladder().number, @app.seed)
-  expect @screen().lines().any(row => row.trim() == "Ladder {number}, seed {seed}")
-  expect not @screen().contains("…") and @app.climb.ladder() == ladders.numbered(number)
-  (number, seed)
-}
-
 test "the largest ladder and seed show whole on the title, pause and closing screens" {
-  var player = Player.on(4_294_967_295, 4_294_967_295)
+  var player = Player.on_title(4_294_967_295, 4_294_967_295)
   expect player.numbers() == (4_294_967_295, 4_294_967_295)
   expect player.screen().contains("warning of every change.")
   player.press("\rp")
@@ -378,7 +292,7 @@ test "the largest ladder and seed show whole on the title, pause and closing scr
 }
 
 test "L picks a ladder on the title screen, which then lasts through pauses, R and Enter" {
-  var player = Player.on(0, 7)
+  var player = Player.on_title(0, 7)
   player.press(each("l", "L"))
   (number, seed) = player.numbers()
   expect player.app.screen is :title and seed == 7 and 1 <= number <= 999_999
@@ -405,7 +319,7 @@ test "L picks a ladder on the title screen, which then lasts through pauses, R a
 }
 
 test "L on the closing screen starts a run on another ladder, with a new seed" {
-  var player = Player.on(12, 7)
+  var player = Player.on_title(12, 7)
   player.press("\rg")
   player.starve()
   Random.below.answer_next(4)
@@ -432,35 +346,9 @@ test "L can pick any ladder from 1 to 999,999 but the one that's being left" {
   expect another_ladder(ladders.numbered(u32(leaving))).number == picked
 }
 
-table key_for(command: Command) -> Str {
-  :steer(:upstream)   => "d"
-  :steer(:downstream) => "a"
-  :steer(:up)         => "w"
-  :steer(:down)       => "s"
-  :burst(:sprint)     => "f"
-  :burst(:leap)       => " "
-}
-
-// Presses each key on the keyboard, and lets the timer bring the tick that follows it.
-fn Player.play(edit self, keys: par.Keys) {
-  for key in keys {
-    if key is some(command) { @press(key_for(command)) }
-    @wait(1)
-  }
-}
-
-// For each pool on the screen: my route and cost, par's route and cost, and the difference.
-fn Player.scorecard(edit self) -> List<List<Text>> {
-  screen = @screen()
-  rows = screen.lines().filter_map(row => row.cut_text(" m/s").1)
-  expect rows.size == 8 and not screen.contains("…")
-  rows.map(row => row.words().map(word => "{word}"))
-}
-
 test "par's own keys, played tick for tick, are level with par" {
   set_time_limit(120s)
-  var player = Player.on(12, 7)
-  player.press("\r")
+  var player = Player.started(12, 7)
   player.play(par.keys(ladders.numbered(12), 7))
   eggs = player.app.climb.eggs().with_commas()
   expect player.screen().contains("with {eggs} of her 5,000 eggs")
@@ -474,28 +362,16 @@ test "par's own keys, played tick for tick, are level with par" {
 }
 
 test "a fish that starves is behind par by all of par's eggs" {
-  var player = Player.on(0, 7)
-  player.press("\r")
+  var player = Player.started(0, 7)
   player.starve()
   eggs = par.play(original, 7).eggs().with_commas()
   expect player.screen().contains("ran out after 10:25")
   expect player.screen().contains("Par is {eggs} eggs, so she's {eggs} behind par.")
 }
 
-// Plays the rest of a run as a player who follows the guide, and looks at every few ticks.
-fn Player.follow_guide(edit self, ticks_between: Int) {
-  var is_backing_off = false
-  while @app.screen is :playing {
-    screen = @screen()
-    @press(key_to_press(@app.climb, screen, edit is_backing_off))
-    for _ in 0..ticks_between { @app.tick() }
-  }
-}
-
 test "par is the same after a second try, whose closing screen opens on the map again" {
   set_time_limit(120s)
-  var player = Player.on(12, 7), mine = List<Int>(), pars = List<(Text, List<List<Text>>)>()
-  player.press("\r")
+  var player = Player.started(12, 7), mine = List<Int>(), pars = List<(Text, List<List<Text>>)>()
   for ticks_between in [3, 4] {
     player.follow_guide(ticks_between)
     screen = player.screen()
@@ -539,16 +415,9 @@ test "the closing screen's other keys work on the scorecard too" {
   expect player.session.has_quit()
 }
 
-// The tick, her eggs, and the word on the gauge with her speed.
-fn Player.reading(edit self) -> (Int, Text, Text) {
-  screen = @screen()
-  words = screen.lines()[22].words().list()
-  (@app.climb.ticks, "{words[2]}", words[6..words.size - 2].join(" "))
-}
-
 // Sprints, swims back to the slack corner, and waits until tick 50.
 fn Player.tired() -> Player {
-  var player = Player.on(0, 6)
+  var player = Player.on_title(0, 6)
   player.press("\rf")
   for tick in 0..50 {
     if 8 <= tick <= 39 { player.press("a") }
@@ -595,13 +464,12 @@ test "Z skips to a full sprint, and she pays for every tick" {
 }
 
 test "Z does nothing before the first tick, when her sprint is full" {
-  var player = Player.on(0, 6)
-  player.press("\r")
+  var player = Player.started(0, 6)
   player.expect_no_skip()
 }
 
 test "Z does nothing unless she's resting, and isn't remembered" {
-  var player = Player.on(0, 6)
+  var player = Player.on_title(0, 6)
   player.press("\rf")
   for tick in 0..50 {
     if tick is 8 | 10 | 20 {
@@ -625,7 +493,7 @@ test "Z does nothing unless she's resting, and isn't remembered" {
 }
 
 test "Z stops when a stroke ends in an eddy" {
-  var player = Player.on(1, 6)
+  var player = Player.on_title(1, 6)
   player.press("\rf")
   player.wait(10)
   player.play(List.filled(10, some(Command.steer(:upstream))))
@@ -638,11 +506,9 @@ test "Z stops when a stroke ends in an eddy" {
 test "par's keys, with one of her rests skipped, are still level with par" {
   set_time_limit(120s)
   keys = par.keys(ladders.numbered(12), 7)
-  var player = Player.on(12, 7), patient = Player.on(12, 7)
-  patient.press("\r")
+  var player = Player.started(12, 7), patient = Player.started(12, 7)
   patient.play(keys)
 
-  player.press("\r")
   player.play(copy keys[..270])
   expect player.reading() == (270, "4,763", "Resting") and player.screen().contains("Mink Hole")
   player.press("z")
@@ -683,8 +549,7 @@ test "Z during a pause, or on a screen that's too small, isn't kept for when the
 
 // Uses up her sprint, and swims back to the slack corner. The first notice is six ticks away.
 fn Player.spent() -> Player {
-  var player = Player.on(0, 6)
-  player.press("\r")
+  var player = Player.started(0, 6)
   player.play(List.filled(24, some(Command.burst(:sprint))))
   player.play(List.filled(96, some(Command.steer(:downstream))))
   player.wait(10)
@@ -738,8 +603,7 @@ test "a run with Z is the same as one that waits instead, and no notice is cut s
   number: u32,
   seed: u32,
 ) {
-  var player = Player.on(number, seed), rng = random.new(seed), warned_for = 0
-  player.press("\r")
+  var player = Player.started(number, seed), rng = random.new(seed), warned_for = 0
   var patient = copy player.app
   planned = par.keys(ladders.numbered(number), seed)
   handover = rng.below(planned.size)
@@ -798,8 +662,7 @@ test "the row of keys and the help tell of Z, and show whole at 80 by 24" {
 }
 
 test "the guide is one cross above her while she's too tired to break the surface" {
-  var player = Player.on(0, 6)
-  player.press("\r")
+  var player = Player.started(0, 6)
   for tick in 0..80 {
     if tick is 0 | 5 | 11 | 15 { player.press("f") }
     if 22 <= tick <= 55 { player.press("a") }
