@@ -31,3 +31,12 @@ pub fn places_of(frame: Frame, chars: [Char]) -> List<(Int, Int)> {
 
   places
 }
+
+// The column and the row where these words first start, counted from 1.
+pub fn start_of(screen: Str, words: Str) -> (Int, Int)? {
+  for row, line in screen.lines() {
+    if line.cut_text(words) is (before, some(_)) { return (before.char_count() + 1, row + 1) }
+  }
+
+  none
+}

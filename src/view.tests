@@ -1,8 +1,17 @@
-// What the screen shows during a run. The files named view_*.tests have the other topics.
+// What the screen shows before and during a run. The files named view_*.tests have the rest.
 import random
 import ./app { Screen }
-import ./helpers { text_of }
+import ./helpers { start_of, text_of }
+import ./par
 import ./player { Player, key_to_press }
+
+test "the title page is centered, and the ladder's number stays at the bottom left" {
+  (size, title_at) = each(((80, 24), (4, 1)), ((128, 44), (28, 11)))
+  var player = Player.on_title(0, 7)
+  player.resize(size)
+  expect start_of(player.screen(), "UP THE FISH LADDER") == title_at
+  expect start_of(player.screen(), "Ladder 0, seed 7") == (2, size.1 - 1)
+}
 
 test "each change of the turbines is on the screen for the five seconds before it" {
   var player = Player.started(), shown_for = 0, changes = 0
@@ -34,6 +43,58 @@ test "the screen shows the gauges of the run that's being played" {
   expect lines[0].trim() == text_of(gauges.place_row(run)).trim()
   expect lines[1].trim() == text_of(gauges.station_row(run.station, run.ticks)).trim()
   expect lines[22].trim() == text_of(gauges.body_row(run)).trim()
+}
+
+table effort_color_at(tick: Int) -> tui.Color {
+  0 or 30 => :numbered(114)
+  3..=28  => :numbered(203)
+  else    => :usual
+}
+
+test "the Sprint bar is red under a quarter, and the words after it are colored by her effort" {
+  var player = Player.started(0, 7)
+  for tick in 0..=30 {
+    cells = player.frame()
+      .runs()[22]
+      .flat_map(piece => List.filled(piece.text.char_count(), piece.style.color))
+    (bar, words) = (cells[39], cells[55])  // the first cell of each
+    if tick <= 19 {
+      expect bar == :numbered(if tick <= 18 { 114 } else { 203 })
+    }
+
+    expect words == effort_color_at(tick)
+    if tick < 24 { player.press("f") }
+    player.wait(1)
+  }
+}
+
+test "a resting fish flicks her tail every 12 ticks" {
+  var player = Player.started(0, 7)
+  for tick in 0..=24 {
+    expect player.screen().contains(if 12 <= tick <= 23 { "}<(°>" } else { "><(°>" })
+    player.wait(1)
+  }
+}
+
+test "she tilts upward in the run-up to a leap" {
+  var player = Player.started(0, 7)
+  player.press(" ")
+  player.wait(5)
+  expect start_of(player.screen(), "(°>") == (14, 11)
+    and start_of(player.screen(), "}<") == (12, 12)
+}
+
+test "the camera stays still within a pool, and glides to the next" {
+  var player = Player.started(0, 7)
+  keys = par.keys(ladders.original, 7)
+  for tick in 1..=170 {
+    before = player.app.camera
+    player.play([keys[tick - 1]])
+    expect (player.app.camera != before) == (93 <= tick <= 115)
+  }
+
+  expect player.screen().contains("Alder Pool")
+    and player.app.camera == scene.center_of(ladders.original, 1)
 }
 
 test "a whole run, played by its keys, keeps the fish in view and ends in the report" {

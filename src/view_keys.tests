@@ -8,6 +8,19 @@ test "nothing happens until the player starts" {
   expect player.screen().contains("UP THE FISH LADDER") and player.app.climb.ticks == 0
 }
 
+test "R, G, F and Esc do nothing on the title screen, and Space or P starts without a leap" {
+  var player = Player.on_title(0, 7), plain = Player.started(0, 7)
+  title = player.screen()
+  for key in ["r", "g", "f", "\x1b"] {
+    player.press(key)
+    expect player.screen() == title and not player.session.has_quit()
+  }
+
+  player.press(each(" ", "p"))
+  expect player.app.screen is :playing and player.app.shows_guide
+  expect player.app.climb.fish.burst is none and player.screen() == plain.screen()
+}
+
 test "a key that's typed before the first frame still counts" {
   var player = Player.new()
   player.press("\r")
@@ -53,6 +66,29 @@ test "a pause stops the run, and takes it up where it was" {
   player.press("p")
   player.wait(1)
   expect player.app.climb.ticks == 6 and player.app.climb.fish.burst is none
+}
+
+test "G and Esc do nothing in a pause, Space goes on without a leap, and R and Enter do nothing" {
+  var player = Player.started(0, 7)
+  for tick in 0..60 {
+    if 1 <= tick <= 54 { player.press("d") }
+    player.wait(1)
+  }
+
+  (playing, fish) = (player.screen(), player.app.climb.fish)
+  expect playing.contains("●") or playing.contains("×")
+  player.press("p")
+  paused = player.screen()
+  for key in ["g", "\x1b"] {
+    player.press(key)
+    expect paused.contains("Paused") and player.screen() == paused
+  }
+
+  for key in [" ", "r", "\r"] {
+    player.press(key)
+    expect player.screen() == playing
+    expect player.app.climb.ticks == 60 and player.app.climb.fish == fish
+  }
 }
 
 test "a key that pauses does so whichever key comes just before or after it" {

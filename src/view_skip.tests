@@ -119,12 +119,14 @@ test "a notice that stops a skip is up for five whole seconds, however late in a
   expect shown_for == 5s
 }
 
-test "the closing screen comes up if her fat runs out during a skip" {
+test "the closing screen opens on the map if her fat runs out during a skip" {
   var player = Player.tired()
   player.app = with_climb(player.app, with_fat(player.app.climb, 100))
   expect player.app.climb.body.fat == 100 and player.reading() == (50, "4", "Resting")
   player.press("z")
   expect player.screen().contains("ran out after 0:03") and player.app.climb.ticks == 60
+  expect player.screen().contains("Where her fat went")
+    and player.screen().contains("Tab scorecard")
   player.expect_no_skip()
 }
 

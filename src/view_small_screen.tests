@@ -7,6 +7,12 @@ import ./player { Player, arrows }
 const keys_but_q: List<Text> =
   arrows + "\r \x1bprglfwasdzPRGLZx\t".char_list().map(char => "{char}") + ["\x1bq", "\x1br"]
 
+test "a screen that's too small says so, and shows nothing else" {
+  var player = Player.on_title(0, 7)
+  player.resize((79, 24))
+  expect player.screen().trim() == "This game needs 80 columns and 24 rows. Press Q to quit."
+}
+
 test "the game waits while the screen is too small" {
   var player = Player.started()
   player.session.resize(each((79, 24), (80, 23), (1, 1)))
