@@ -16,7 +16,10 @@ pub type App {
   pub readonly shows_guide: Bool = true,
   pub readonly par: Climb? = none,
   pub readonly shows_scorecard: Bool = false,
-  pub readonly skipped_to: Size = 0,  // the tick at which the last skip ended
+
+  // The tick at which the last skip ended. Its only use is that pace.stet restarts its timer when
+  // this changes.
+  pub readonly skipped_to: Size = 0,
 }
   claim (@screen is :report) == (@climb.ending() is not none)
 

@@ -41,7 +41,7 @@ fn Progress.end_picture(edit self, time_taken: Duration) {
 // Whether the terminal has yet to take the last picture.
 fn Progress.is_waiting(self) -> Bool { @is_sending }
 
-// How many stalls have ended.
+// How many stalls have ended. Its only use is that pace.stet restarts its timer when this changes.
 fn Progress.stall_count(self) -> Size { @stalls }
 
 // Keys that have waited are read together, and an Esc would pass for Alt and swallow the next one.

@@ -9,14 +9,13 @@ import ./help
 import ./ladder { Ladder }
 import ./ladders
 import ./output { Output }
+import ./pace
 import ./report
 import ./scene
 import ./scorecard
-import ./station
 
 const min_columns = 80
 const min_rows = 24
-const tick_time = 1s / station.ticks_per_second
 
 table command_for(key: Key) -> Command? {
   :right or :char('d') => :steer(:upstream)
@@ -78,7 +77,8 @@ fn show_at_size(edit app: App, columns: Int, rows: Int, palette: ColorSupport) {
     return
   }
 
-  show_screen(edit app, palette)
+  if app.screen is :playing { pace.keep(edit app) }
+  show_screen(app, palette)
   ui.intercept_keys(event => {
     key = key_in(event) else return false
     handle_key(edit app, key)
@@ -143,56 +143,53 @@ fn handle_key(edit app: App, key: Key) {
   }
 }
 
-fn show_screen(edit app: App, palette: ColorSupport) {
+fn show_screen(app: App, palette: ColorSupport) {
   match app.screen {
-    :title => {
-      page(help.size, help.draw)
-      numbers(app)
-      keys([("Enter", "start"), ("L", "new ladder"), ("Q", "quit")])
-    }
-    :paused => {
-      page(help.size, help.draw)
-      numbers(app)
-      keys([("Paused.", ""), ("Enter", "go on"), ("R", "start over"), ("Q", "quit")])
-    }
-    :report => {
-      par = app.par else panic("a finished run has a par")
-      if app.shows_scorecard {
-        page(report.size, (edit frame) => scorecard.draw(edit frame, app.climb, par))
-      } else {
-        page(report.size, (edit frame) => report.draw(edit frame, app.climb, par.eggs()))
-      }
-
-      numbers(app)
-      keys([
-        ("Tab", if app.shows_scorecard { "map" } else { "scorecard" }),
-        ("Enter", "new run"),
-        ("R", "same turbines again"),
-        ("L", "new ladder"),
-        ("Q", "quit"),
-      ])
-    }
-    :playing => {
-      // A skip or a stall starts a new timer, so that the tick it ends on is shown for as long as
-      // any other.
-      timer = "tick after skip to {app.skipped_to} and stall {Output.stall_count()}"
-      if ui.every(timer, tick_time) and not Output.is_waiting() { app.tick() }
-      line(gauges.place_row(app.climb))
-      line(gauges.station_row(app.climb.station, app.climb.ticks))
-      ui.canvas(
-        (edit frame) => scene.draw(edit frame, app.climb, app.camera, app.shows_guide, palette)
-      )
-      line(gauges.body_row(app.climb))
-      keys([
-        ("←↑↓→", "swim"),
-        ("Space", "leap"),
-        ("F", "sprint"),
-        ("Z", "skip rest"),
-        ("G", "guide"),
-        ("P", "pause and help"),
-      ])
-    }
+    :title => show_help(app, [("Enter", "start"), ("L", "new ladder"), ("Q", "quit")])
+    :paused =>
+      show_help(app, [("Paused.", ""), ("Enter", "go on"), ("R", "start over"), ("Q", "quit")])
+    :playing => show_play(app, palette)
+    :report => show_report(app)
   }
+}
+
+fn show_help(app: App, offered_keys: [(Str, Str)]) {
+  page(help.size, help.draw)
+  numbers(app)
+  keys(offered_keys)
+}
+
+fn show_play(app: App, palette: ColorSupport) {
+  line(gauges.place_row(app.climb))
+  line(gauges.station_row(app.climb.station, app.climb.ticks))
+  ui.canvas((edit frame) => scene.draw(edit frame, app.climb, app.camera, app.shows_guide, palette))
+  line(gauges.body_row(app.climb))
+  keys([
+    ("←↑↓→", "swim"),
+    ("Space", "leap"),
+    ("F", "sprint"),
+    ("Z", "skip rest"),
+    ("G", "guide"),
+    ("P", "pause and help"),
+  ])
+}
+
+fn show_report(app: App) {
+  par = app.par else panic("a finished run has a par")
+  if app.shows_scorecard {
+    page(report.size, (edit frame) => scorecard.draw(edit frame, app.climb, par))
+  } else {
+    page(report.size, (edit frame) => report.draw(edit frame, app.climb, par.eggs()))
+  }
+
+  numbers(app)
+  keys([
+    ("Tab", if app.shows_scorecard { "map" } else { "scorecard" }),
+    ("Enter", "new run"),
+    ("R", "same turbines again"),
+    ("L", "new ladder"),
+    ("Q", "quit"),
+  ])
 }
 
 fn numbers(app: App) {

@@ -3,7 +3,7 @@ import random
 import ./app { Screen }
 import ./helpers { start_of, text_of }
 import ./par
-import ./player { Player, key_to_press }
+import ./player { Player, key_to_press, tick_time }
 
 test "the title page is centered, and the ladder's number stays at the bottom left" {
   (size, title_at) = each(((80, 24), (4, 1)), ((128, 44), (28, 11)))
