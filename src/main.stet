@@ -7,6 +7,7 @@ import screen_io { ScreenIo }
 import terminal
 import extra/term_ui as ui
 import ./app { App }
+import ./input
 import ./ladders
 import ./output
 import ./view
@@ -22,18 +23,20 @@ Options is cli.Cli { ladder as "--ladder N", seed as "--seed N" }
 // How long the program has to finish after a signal such as SIGTERM.
 const time_to_stop = 5s
 
+fn run_view(edit app: App) -> ui.Ending {
+  palette = ScreenIo.palette()
+  ui.run(
+    edit app,
+    ui.Options { uses_mouse: false },
+    (edit draft, edit provider) => with ui.View = edit provider { view.show(edit draft, palette) },
+  )
+}
+
 // Takes over the terminal, runs the view until it ends, and then puts the terminal back.
 fn run_on_screen(edit app: App) -> ui.Ending {
   (ending, received) = terminal.full_screen(time_to_stop, screen => with ScreenIo = screen.io() {
-    palette = ScreenIo.palette()
-    with ScreenIo = output.Watcher {} {
-      ui.run(
-        edit app,
-        ui.Options { uses_mouse: false },
-        (edit draft, edit provider) => with ui.View = edit provider {
-          view.show(edit draft, palette)
-        },
-      )
+    with ScreenIo = input.Listener {} {
+      with ScreenIo = output.Watcher {} { run_view(edit app) }
     }
   })
 
