@@ -62,9 +62,9 @@ fn in_eggs(fats: [Size]) -> List<Size> {
 }
 
 // How many more eggs a pool cost her than it cost par, if both have left its wall behind.
-pub fn loss(mine: Leg, par: Leg) -> Int? {
-  if mine.route is none or par.route is none { return none }
-  (try mine.cost) - (try par.cost)
+pub fn loss(my_leg: Leg, par_leg: Leg) -> Int? {
+  if my_leg.route is none or par_leg.route is none { return none }
+  (try my_leg.cost) - (try par_leg.cost)
 }
 
 // The pool where she lost most, if she lost anywhere.

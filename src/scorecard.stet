@@ -1,8 +1,7 @@
-// The closing screen's second page: what each pool cost the player and par. It's the report's size.
+// The closing screen's second page: what each pool cost the player and par.
 import extra/tui { Frame, Style }
 import ./climb { Climb }
 import ./gauges { faint, strong }
-import ./report
 import ./score { Leg }
 
 const left = 2
@@ -40,9 +39,8 @@ fn leg_cells(leg: Leg) -> (Text, Text) {
 
 fn signed(eggs: Int) -> Text { "{if eggs > 0 { "+" } else { "" }}{eggs.with_commas()}" }
 
-pub fn draw(edit frame: Frame, climb: Climb, par: Climb) {
-  report.draw_headline(edit frame, climb, par.eggs())
-  (my_legs, par_legs) = (score.legs(climb), score.legs(par))
+pub fn draw(edit frame: Frame, climb: Climb, par_climb: Climb) {
+  (my_legs, par_legs) = (score.legs(climb), score.legs(par_climb))
   losses = List.filled_by(my_legs.size, at => score.loss(my_legs[at], par_legs[at]))
   worst = score.worst_pool(losses)
   marked = Style { color: gauges.amber, bold: true }

@@ -1,18 +1,20 @@
 import ./climb { Route }
+import ./closing
 import ./helpers { recorded }
 import ./ladders { original }
 import ./par
 import ./pilot
 
-fn page_of(climb: Climb, par_run: Climb) -> Text {
-  var frame = Frame.new(report.size)
-  draw(edit frame, climb, par_run)
+// The whole closing screen, with its headline.
+fn page_of(climb: Climb, par_climb: Climb) -> Text {
+  var frame = Frame.new(closing.size)
+  closing.draw(edit frame, climb, par_climb, :scorecard)
   frame.text()
 }
 
 // The eight pools' rows and the totals, with one space between words.
-fn rows_of(climb: Climb, par_run: Climb) -> List<Text> {
-  page_of(climb, par_run).lines()[5..14].map(line => line.words().list().join(" "))
+fn rows_of(climb: Climb, par_climb: Climb) -> List<Text> {
+  page_of(climb, par_climb).lines()[5..14].map(line => line.words().list().join(" "))
 }
 
 test "a fish that pressed nothing lost every egg in Tailrace, and no row is marked" {
@@ -46,8 +48,8 @@ test "each row is true of both runs, and they add up to the totals" (
   routes: [Route; 8],
 ) {
   on = ladders.numbered(number)
-  (climb, par_run) = (pilot.play_by(seed, routes, on), par.play(on, seed))
-  rows = rows_of(climb, par_run)
+  (climb, par_climb) = (pilot.play_by(seed, routes, on), par.play(on, seed))
+  rows = rows_of(climb, par_climb)
   var mine = List<Int>(), hers = List<Int>(), differences = List<Int>()
   for at, pool in on.pools {
     cells = rows[at].trim_prefix("→ ").strip_prefix(
@@ -55,16 +57,16 @@ test "each row is true of both runs, and they add up to the totals" (
     ) else panic("{rows[at]}")
     [my_route, my_cost, her_route, her_cost, difference] =
       cells.words().list() else panic("{cells}")
-    expect my_route == routes[at].name and her_route == par_run.routes[at].name
+    expect my_route == routes[at].name and her_route == par_climb.routes[at].name
     expect (number_in(my_cost) * 25 - recorded(climb, it => it.pool == at)).abs() < 25
-    expect (number_in(her_cost) * 25 - recorded(par_run, it => it.pool == at)).abs() < 25
+    expect (number_in(her_cost) * 25 - recorded(par_climb, it => it.pool == at)).abs() < 25
     expect number_in(difference) == number_in(my_cost) - number_in(her_cost)
     mine.push(number_in(my_cost))
     hers.push(number_in(her_cost))
     differences.push(number_in(difference))
   }
 
-  expect mine.sum() == 5000 - climb.eggs() and hers.sum() == 5000 - par_run.eggs()
+  expect mine.sum() == 5000 - climb.eggs() and hers.sum() == 5000 - par_climb.eggs()
   expect rows[8].words().list()[1..].map(number_in) == [mine.sum(), hers.sum(), differences.sum()]
   most = differences.max() else 0
   expect rows.count(row => row.contains("→")) == 1

@@ -4,15 +4,14 @@ import extra/term_ui as ui
 import extra/tui { Event, Frame, Key, Run }
 import ./app { App, is_reached_by_waiting }
 import ./climb { Command }
+import ./closing
 import ./gauges
 import ./help
 import ./ladder { Ladder }
 import ./ladders
 import ./output { Output }
 import ./pace
-import ./report
 import ./scene
-import ./scorecard
 
 const min_columns = 80
 const min_rows = 24
@@ -176,12 +175,8 @@ fn show_play(app: App, palette: ColorSupport) {
 
 fn show_report(app: App) {
   par = app.par else panic("a finished run has a par")
-  if app.shows_scorecard {
-    page(report.size, (edit frame) => scorecard.draw(edit frame, app.climb, par))
-  } else {
-    page(report.size, (edit frame) => report.draw(edit frame, app.climb, par.eggs()))
-  }
-
+  shown: closing.Page = if app.shows_scorecard { :scorecard } else { :map }
+  page(closing.size, (edit frame) => closing.draw(edit frame, app.climb, par, shown))
   numbers(app)
   keys([
     ("Tab", if app.shows_scorecard { "map" } else { "scorecard" }),

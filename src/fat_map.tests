@@ -1,12 +1,17 @@
 import random
 import ./climb { Route }
+import ./closing
 import ./helpers { recorded }
 import ./ladders { original }
+import ./par
 import ./pilot
 
+const par_climb = par.play(original, 7)
+
+// The whole closing screen, with its headline.
 fn page_of(climb: Climb) -> Text {
-  var frame = Frame.new(size)
-  draw(edit frame, climb, par: 3675)
+  var frame = Frame.new(closing.size)
+  closing.draw(edit frame, climb, par_climb, :map)
   frame.text()
 }
 
@@ -25,13 +30,6 @@ fn percentages_in(lines: [Str]) -> List<Int> {
 expect heat_of(0) == :untouched and heat_of(1) == :low and heat_of(499) == :low
 expect heat_of(500) == :medium and heat_of(1250) == :high and heat_of(body.full_fat) == :highest
 expect percentages([41_666, 41_667, 41_667]) == [33, 34, 33]
-
-test standing {
-  3557, 3557 => "level with par"
-  3557, 3675 => "118 behind par"
-  3715, 3675 => "40 ahead of par"
-  0, 3675    => "3,675 behind par"
-}
 
 test "the pools and the activities each account for all of the fat" {
   route = each(Route.all)
@@ -133,7 +131,7 @@ test "each square, share and bar shows what a flailing fish burned there" (seed:
   expect_true_account(climb)
 }
 
-test "the report of a run that passed its walls both ways is true" {
+test "the map of a run that passed its walls both ways is true" {
   routes: List<Route> = [:under, :over, :under, :over, :over, :over, :over, :under]
   climb = pilot.play_by(each(1..4), routes)
   expect climb.routes == routes

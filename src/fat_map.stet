@@ -1,4 +1,4 @@
-// The screen at the end of a run: the eggs against par, and a map of where the fat went.
+// The closing screen's first page: a map of where the fat went, and what she spent it on.
 import extra/tui { Color, Frame, Style }
 import ./body { Activity, Body, Expense }
 import ./climb { Climb, map_columns, map_rows }
@@ -6,8 +6,6 @@ import ./gauges { faint, run, strong }
 import ./ladder
 import ./scene
 import ./score
-
-pub const size = (80, 22)
 
 const map_left = 4
 const map_top = 3
@@ -68,42 +66,9 @@ fn percentages(amounts: [Size]) -> List<Int> {
 
 fn percent(fat: Int) -> Int { (fat * 100 + body.full_fat / 2) / body.full_fat }
 
-pub fn draw(edit frame: Frame, climb: Climb, par: Size) {
-  draw_headline(edit frame, climb, par)
+pub fn draw(edit frame: Frame, climb: Climb) {
   draw_map(edit frame, climb)
   draw_activities(edit frame, climb.body)
-}
-
-fn standing(eggs: Size, par: Size) -> Text {
-  if eggs == par { return "level with par" }
-  "{(eggs - par).abs().with_commas()} {if eggs < par { "behind" } else { "ahead of" }} par"
-}
-
-pub fn draw_headline(edit frame: Frame, climb: Climb, par: Size) {
-  time = gauges.time_text(climb.ticks)
-  eggs = Style { color: scene.salmon, bold: true }
-  if climb.ending() == :reached_lake {
-    frame.put_row(map_left, 0, [
-      run("She reached the lake in {time}, with ", strong),
-      run("{climb.eggs().with_commas()} of her {body.max_eggs.with_commas()} eggs", eggs),
-      run(" left to lay.", strong),
-    ])
-    frame.put(
-      map_left,
-      1,
-      "●".repeat((climb.eggs() * 50).ceil_div(body.max_eggs)).pad_end(50, '.'),
-      eggs,
-    )
-  } else {
-    frame.put(map_left, 0, "Her fat ran out after {time}, and she lays no eggs.", strong)
-    frame.put(map_left, 1, "Rest in the dark water, and don't linger in a jet.", faint)
-  }
-
-  frame.put_row(map_left, 2, [
-    run("Par is {par.with_commas()} eggs, so she's "),
-    run(standing(climb.eggs(), par), strong),
-    run("."),
-  ])
 }
 
 fn draw_map(edit frame: Frame, climb: Climb) {
