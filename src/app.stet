@@ -1,12 +1,13 @@
 // What the program holds besides the run itself. This module knows nothing about keys.
 import ./body
 import ./climb { Climb, Command }
+import ./closing { Page }
 import ./ladder { Ladder }
 import ./par
 import ./scene
 import ./vector { Vector }
 
-pub type Screen = title | playing | paused | report
+pub type Screen = title | playing | paused | closing(par_climb: Climb, page: Page)
 
 pub type App {
   pub readonly seed: u32,
@@ -14,21 +15,17 @@ pub type App {
   pub readonly camera: Vector,
   pub readonly screen: Screen = :title,
   pub readonly shows_guide: Bool = true,
-  pub readonly par: Climb? = none,
-  pub readonly shows_scorecard: Bool = false,
 
   // The tick at which the last skip ended. Its only use is that pace.stet restarts its timer when
   // this changes.
   pub readonly skipped_to: Size = 0,
 }
-  claim (@screen is :report) == (@climb.ending() is not none)
+  claim (@screen is :closing(_, _)) == (@climb.ending() is not none)
 
-  // A finished run has a par, which follows from the ladder and the seed alone.
-  claim (@screen is :report) == (@par is not none)
-  claim if @par is some(run) { identical(run, par.play(@climb.ladder(), @seed)) }
-
-  // The closing screen always opens on the map.
-  claim if @shows_scorecard { @screen is :report }
+  // Par follows from the ladder and the seed alone.
+  claim if @screen is :closing(par_climb, _) {
+    identical(par_climb, par.play(@climb.ladder(), @seed))
+  }
 
   // Short of starting over, only the clock or a skip moves a run on.
   claim every method except [tick, skip_rest, move_on, restart, offer] {
@@ -65,8 +62,10 @@ pub fn App.pause(edit self) {
 
 pub fn App.toggle_guide(edit self) { @shows_guide = not @shows_guide }
 
-pub fn App.toggle_scorecard(edit self) {
-  if @screen is :report { @shows_scorecard = not @shows_scorecard }
+pub fn App.turn_page(edit self) {
+  if edit @screen is :closing(_, page) {
+    page = if page is :map { :scorecard } else { :map }
+  }
 }
 
 pub fn App.obey(edit self, command: Command) { @climb.obey(command) }
@@ -79,7 +78,9 @@ fn a_tick_later(now: Climb) -> Climb {
 }
 
 pub fn App.tick(edit self) {
-  claim @shows_scorecard == old @shows_scorecard
+  // It turns no page, so a run that it ends opens on the map.
+  claim (@screen is :closing(_, :scorecard)) == (old @screen is :closing(_, :scorecard))
+
   claim identical(
     @climb,
     if old @screen is :playing { a_tick_later(old @climb) } else { old @climb },
@@ -144,9 +145,7 @@ fn App.move_on(edit self) {
   proved require @screen is :playing
 
   @climb.tick()
-  if @climb.ending() is not none {
-    (@screen, @par) = (:report, par.play(@climb.ladder(), @seed))
-  }
+  if @climb.ending() is not none { @screen = :closing(par.play(@climb.ladder(), @seed), :map) }
 
   // The camera stays still within a pool, and glides to the next.
   gap = scene.center_of(@climb.ladder(), @climb.level()).minus(@camera)

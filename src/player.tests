@@ -2,7 +2,7 @@
 // terminal, and its time passes only when a test says so.
 import extra/term_ui as ui
 import extra/tui { Frame }
-import ./app { App, Screen }
+import ./app { App }
 import ./climb { Climb, Command }
 import ./ladder
 import ./ladders
@@ -12,6 +12,18 @@ import ./view
 pub const tick_time = 50ms
 
 pub const arrows: List<Text> = ["\x1b[A", "\x1b[B", "\x1b[C", "\x1b[D", "\x1bOA", "\x1bOC"]
+
+// Which screen is up. The app's own Screen holds a run, so it can't be listed or compared.
+pub type ScreenName = title | playing | paused | closing
+
+pub fn screen_name(app: App) -> ScreenName {
+  match app.screen {
+    :title => :title
+    :playing => :playing
+    :paused => :paused
+    :closing(_, _) => :closing
+  }
+}
 
 pub data Player { app: App, session: ui.Session }
 
@@ -33,12 +45,12 @@ pub fn Player.started(number: u32 = 0, seed: u32 = 1) -> Player {
   player
 }
 
-pub fn Player.at(screen: Screen) -> Player {
+pub fn Player.at(screen: ScreenName) -> Player {
   var player = if screen is :title { Player.on_title() } else { Player.started() }
   player.wait(2)
   if screen is :paused { player.press("p") }
-  if screen is :report { player.starve() }
-  expect player.app.screen == screen and not player.session.has_quit()
+  if screen is :closing { player.starve() }
+  expect screen_name(player.app) == screen and not player.session.has_quit()
   player
 }
 

@@ -3,7 +3,7 @@ import colors { ColorSupport }
 import extra/term_ui as ui
 import extra/tui { Event, Frame, Key, Run }
 import ./app { App, is_reached_by_waiting }
-import ./climb { Command }
+import ./climb { Climb, Command }
 import ./closing
 import ./gauges
 import ./help
@@ -61,11 +61,10 @@ fn show_at_size(edit app: App, columns: Int, rows: Int, palette: ColorSupport) {
     identical(app.climb, old app.climb)
       and app.seed == old app.seed
       and app.shows_guide == old app.shows_guide
-      and app.shows_scorecard == old app.shows_scorecard
       and if old app.screen is :playing {
         app.screen is :paused
       } else {
-        app.screen == old app.screen
+        identical(app.screen, old app.screen)
       }
   }
 
@@ -106,17 +105,17 @@ fn key_in(event: Event) -> Key? {
 }
 
 // Q is next to the steering keys, so during a run it only pauses. Space leaps, so it doesn't
-// dismiss the report.
+// dismiss the closing screen.
 fn handle_key(edit app: App, key: Key) {
-  spec picks_ladder = key == :char('l') and old app.screen is :title | :report
+  spec picks_ladder = key == :char('l') and old app.screen is :title | :closing(_, _)
   spec skips = key == :char('z') and old app.screen is :playing
 
   // No key moves a run on but Z, which only waits, and none that's pressed during play throws it
   // away.
   claim climb.is_same_moment(old app.climb, app.climb)
     or (skips and is_reached_by_waiting(old app.climb, app.climb))
-    or ((picks_ladder or old app.screen is :paused | :report)
-      and identical(app.climb, climb.Climb.new(app.climb.ladder(), app.seed)))
+    or ((picks_ladder or old app.screen is :paused | :closing(_, _))
+      and identical(app.climb, Climb.new(app.climb.ladder(), app.seed)))
 
   // L changes the ladder on the title and closing screens, and nothing else does.
   claim if picks_ladder {
@@ -133,10 +132,10 @@ fn handle_key(edit app: App, key: Key) {
     (:playing, _) => if command_for(key) is some(command) { app.obey(command) }
     (_, :char('q')) => ui.quit()
     (:title | :paused, :enter | :char(' ') | :char('p')) => app.resume()
-    (:paused | :report, :char('r')) => app.restart(app.climb.ladder(), app.seed)
-    (:report, :enter) => app.restart(app.climb.ladder(), fresh_seed())
-    (:report, :char('l')) => app.restart(another_ladder(app.climb.ladder()), fresh_seed())
-    (:report, :tab) => app.toggle_scorecard()
+    (:paused | :closing(_, _), :char('r')) => app.restart(app.climb.ladder(), app.seed)
+    (:closing(_, _), :enter) => app.restart(app.climb.ladder(), fresh_seed())
+    (:closing(_, _), :char('l')) => app.restart(another_ladder(app.climb.ladder()), fresh_seed())
+    (:closing(_, _), :tab) => app.turn_page()
     (:title, :char('l')) => app.offer(another_ladder(app.climb.ladder()))
     else => {}
   }
@@ -148,12 +147,12 @@ fn show_screen(app: App, palette: ColorSupport) {
     :paused =>
       show_help(app, [("Paused.", ""), ("Enter", "go on"), ("R", "start over"), ("Q", "quit")])
     :playing => show_play(app, palette)
-    :report => show_report(app)
+    :closing(par_climb, page) => show_closing(app, par_climb, page)
   }
 }
 
 fn show_help(app: App, offered_keys: [(Str, Str)]) {
-  page(help.size, help.draw)
+  centered(help.size, help.draw)
   numbers(app)
   keys(offered_keys)
 }
@@ -173,13 +172,11 @@ fn show_play(app: App, palette: ColorSupport) {
   ])
 }
 
-fn show_report(app: App) {
-  par = app.par else panic("a finished run has a par")
-  shown: closing.Page = if app.shows_scorecard { :scorecard } else { :map }
-  page(closing.size, (edit frame) => closing.draw(edit frame, app.climb, par, shown))
+fn show_closing(app: App, par_climb: Climb, page: closing.Page) {
+  centered(closing.size, (edit frame) => closing.draw(edit frame, app.climb, par_climb, page))
   numbers(app)
   keys([
-    ("Tab", if app.shows_scorecard { "map" } else { "scorecard" }),
+    ("Tab", if page is :map { "scorecard" } else { "map" }),
     ("Enter", "new run"),
     ("R", "same turbines again"),
     ("L", "new ladder"),
@@ -194,7 +191,7 @@ fn numbers(app: App) {
 fn keys(pairs: [(Str, Str)]) { line(gauges.keys_row(pairs)) }
 
 // Draws something of a fixed size in the middle of the screen.
-fn page(size: (Int, Int), draw: fn(edit Frame)) {
+fn centered(size: (Int, Int), draw: fn(edit Frame)) {
   ui.canvas((edit frame) => {
     var inner = Frame.new(size)
     draw(edit inner)

@@ -1,9 +1,8 @@
 // What the screen shows before and during a run. The files named view_*.tests have the rest.
 import random
-import ./app { Screen }
 import ./helpers { start_of, text_of }
 import ./par
-import ./player { Player, key_to_press, tick_time }
+import ./player { Player, ScreenName, key_to_press, tick_time }
 
 test "the title page is centered, and the ladder's number stays at the bottom left" {
   (size, title_at) = each(((80, 24), (4, 1)), ((128, 44), (28, 11)))
@@ -97,7 +96,7 @@ test "the camera stays still within a pool, and glides to the next" {
     and player.app.camera == scene.center_of(ladders.original, 1)
 }
 
-test "a whole run, played by its keys, keeps the fish in view and ends in the report" {
+test "a whole run, played by its keys, keeps the fish in view and ends on the closing screen" {
   set_time_limit(120s)
   var player = Player.started(), is_backing_off = false
   player.session.resize(each((80, 24), (128, 44)))
@@ -134,7 +133,7 @@ test "the row of keys and the help tell of Z, and show whole at 80 by 24" {
   expect Player.at(:playing).screen().lines()[23].trim()
     == "←↑↓→ swim   Space leap   F sprint   Z skip rest   G guide   P pause and help"
 
-  var player = Player.at(each(Screen.title, Screen.paused))
+  var player = Player.at(each(ScreenName.title, ScreenName.paused))
   screen = player.screen()
   for words in [
     "UP THE FISH LADDER",

@@ -1,8 +1,7 @@
 // The closing screen: par, the two pages and the keys.
-import ./app { Screen }
 import ./ladders { original }
 import ./par
-import ./player { Player }
+import ./player { Player, ScreenName }
 
 test "par's own keys, played tick for tick, are level with par" {
   set_time_limit(120s)
@@ -46,11 +45,11 @@ test "par is the same after a second try, whose closing screen opens on the map 
 }
 
 test "Tab switches between the map and the scorecard, and does nothing on other screens" {
-  screen = each(Screen.all)
+  screen = each(ScreenName.all)
   var player = Player.at(screen)
   before = player.screen()
   player.press("\t")
-  if screen is :report {
+  if screen is :closing {
     expect player.scorecard().size == 8 and not player.screen().contains("Where her fat went")
     expect before.contains("Tab scorecard") and player.screen().contains("Tab map")
     player.press("\t")
@@ -59,7 +58,7 @@ test "Tab switches between the map and the scorecard, and does nothing on other 
   expect player.screen() == before
 }
 
-test "the report stays up while the player is still pressing the game's keys" {
+test "the closing screen stays up while the player is still pressing the game's keys" {
   var player = Player.started()
   player.starve()
   player.press(" fwasd\x1b[C")
@@ -78,7 +77,7 @@ test "R runs the same turbines again, and Enter draws new ones" {
 
 test "the closing screen's other keys work on the scorecard too" {
   (key, numbers) = each(("r", (0, 1)), ("\r", (0, 77)), ("l", (78, 77)))
-  var player = Player.at(:report)
+  var player = Player.at(:closing)
   player.press("\t")
   if key != "r" { Random.below.answer_next(77) }
   if key == "l" { Random.below.answer_next(77) }

@@ -1,6 +1,5 @@
 // The keys that start, steer, pause and quit a run.
-import ./app { Screen }
-import ./player { Player, arrows }
+import ./player { Player, ScreenName, arrows }
 
 test "nothing happens until the player starts" {
   var player = Player.new()
@@ -122,8 +121,8 @@ test "R starts over from a pause, and the guide stays as the player left it" {
   expect player.app.shows_guide
 }
 
-test "Q quits from the title, a pause and the report" {
-  var player = Player.at(each(Screen.title, Screen.paused, Screen.report))
+test "Q quits from the title, a pause and the closing screen" {
+  var player = Player.at(each(ScreenName.title, ScreenName.paused, ScreenName.closing))
   player.press("q")
   expect player.session.has_quit()
 }

@@ -1,7 +1,6 @@
 // Picking a ladder, and seeing its number.
-import ./app { Screen }
 import ./ladders
-import ./player { Player }
+import ./player { Player, ScreenName, screen_name }
 
 test "the largest ladder and seed show whole on the title, pause and closing screens" {
   var player = Player.on_title(4_294_967_295, 4_294_967_295)
@@ -26,11 +25,11 @@ test "L picks a ladder on the title screen, which then lasts through pauses, R a
 
   player.press("\r")
   player.wait(5)
-  for (before, screen) in [("", Screen.playing), ("p", Screen.paused)] {
+  for (before, screen) in [("", ScreenName.playing), ("p", ScreenName.paused)] {
     player.press(before)
     (shown, fish) = (player.screen(), player.app.climb.fish)
     player.press("l")
-    expect player.app.screen == screen and player.screen() == shown
+    expect screen_name(player.app) == screen and player.screen() == shown
     expect player.app.climb.fish == fish and player.app.climb.ticks == 5
   }
 

@@ -1,13 +1,13 @@
 // Z, which skips a rest.
 import random
-import ./app { App, Screen, with_climb }
+import ./app { App, with_climb }
 import ./body { Expense }
 import ./climb { Command, with_fat }
 import ./gauges
 import ./helpers { recorded, text_of }
 import ./ladders
 import ./par
-import ./player { Player, tick_time }
+import ./player { Player, ScreenName, screen_name, tick_time }
 
 // Sprints, swims back to the slack corner, and waits until tick 50.
 fn Player.tired() -> Player {
@@ -34,7 +34,9 @@ fn Player.spent() -> Player {
 // A station can't be compared whole, so this goes by what it shows.
 fn expect_same_game(one: App, other: App) {
   (run, other_run) = (one.climb, other.climb)
-  expect one.screen == other.screen and one.seed == other.seed and one.camera == other.camera
+  expect screen_name(one) == screen_name(other)
+    and one.seed == other.seed
+    and one.camera == other.camera
   expect run.ticks == other_run.ticks and run.routes == other_run.routes
   expect run.fish == other_run.fish and run.body == other_run.body
   expect gauges.station_row(run.station, 0) == gauges.station_row(other_run.station, 0)
@@ -160,7 +162,7 @@ test "Z does nothing unless she's resting, and isn't remembered" {
 }
 
 test "Z does nothing on the title, pause and closing screens" {
-  var player = Player.at(each(Screen.title, Screen.paused, Screen.report))
+  var player = Player.at(each(ScreenName.title, ScreenName.paused, ScreenName.closing))
   player.expect_no_skip()
 }
 

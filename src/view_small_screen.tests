@@ -1,8 +1,7 @@
 // A screen that's too small to play on.
 import random
-import ./app { Screen }
 import ./ladders { original }
-import ./player { Player, arrows }
+import ./player { Player, ScreenName, arrows, screen_name }
 
 const keys_but_q: List<Text> =
   arrows + "\r \x1bprglfwasdzPRGLZx\t".char_list().map(char => "{char}") + ["\x1bq", "\x1br"]
@@ -39,7 +38,7 @@ test "a run survives R, Enter and Space on a screen that's too small" {
   expect player.app.climb.ticks == 60 and player.app.climb.fish.burst is none
 }
 
-test "the report survives Enter and R on a screen that's too small, and Q still quits" {
+test "the closing screen survives Enter and R on a screen that's too small, and Q still quits" {
   var player = Player.started()
   player.starve()
   closing = player.screen()
@@ -56,7 +55,7 @@ test "the report survives Enter and R on a screen that's too small, and Q still 
 // The keys may arrive along with the resize, before the game has drawn anything at that size.
 test "no keys on a screen that's too small change anything, then or later" (seed: Int) {
   var rng = random.new(seed)
-  var player = Player.at(Screen.all[rng.below(4)]), untouched = copy player.app
+  var player = Player.at(ScreenName.all[rng.below(4)]), untouched = copy player.app
   untouched.pause()
   player.session.resize([(79, 24), (80, 23), (200, 5), (1, 1), (0, 0)][rng.below(5)])
   for _ in 0..rng.between(1, 12) {
@@ -73,15 +72,15 @@ test "no keys on a screen that's too small change anything, then or later" (seed
   player.resize((80, 24))
   player.wait(3)
   (app, run) = (player.app, untouched.climb)
-  expect app.screen == untouched.screen and app.seed == 1 and app.shows_guide
-  expect not app.shows_scorecard
+  expect screen_name(app) == screen_name(untouched) and app.seed == 1 and app.shows_guide
+  expect app.screen is not :closing(_, :scorecard)
   expect app.climb.ladder() == original
   expect app.climb.ticks == run.ticks and app.climb.fish == run.fish and app.climb.body == run.body
   expect not player.session.has_quit()
 }
 
 test "Q quits at once from a screen that's too small, whatever it hides" {
-  var player = Player.at(each(Screen.all))
+  var player = Player.at(each(ScreenName.all))
   player.session.resize(each((79, 24), (80, 23), (1, 1), (0, 0)))
   player.press(each("q", "Q"))
   expect player.session.has_quit()
