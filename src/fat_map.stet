@@ -1,6 +1,6 @@
 // The closing screen's first page: a map of where the fat went, and what she spent it on.
 import extra/tui { Color, Frame, Style }
-import ./body { Activity, Body, Expense }
+import ./body { Activity, Body }
 import ./climb { Climb, map_columns, map_rows }
 import ./gauges { faint, run, strong }
 import ./ladder
@@ -29,43 +29,6 @@ fn heat_of(fat: Size) -> Heat {
   Heat.all.last_where(heat => fat * 1000 >= heat.from * body.full_fat) else panic("low is from 0")
 }
 
-fn burned_where(fish_body: Body, is_wanted: fn(Expense) -> Bool) -> Size {
-  var total = 0
-  for expense, fat in fish_body.burned {
-    if is_wanted(expense) { total += fat }
-  }
-
-  total
-}
-
-// Whole percentages of the total, which add up to 100. The last amount is the fat that's left, and
-// is rounded to the nearest. Each of the other points goes in turn to the amount that's owed most.
-fn percentages(amounts: [Size]) -> List<Int> {
-  require amounts.sum() == body.full_fat
-  claim result.size == amounts.size and result.sum() == 100
-
-  // What burned more never gets a smaller share.
-  claim every more in 0..amounts.size - 1 {
-    every less in 0..amounts.size - 1 {
-      if amounts[more] > amounts[less] { result[more] >= result[less] }
-    }
-  }
-
-  burned = amounts[..amounts.size - 1]
-  left_over = percent(amounts[burned.size])
-  var shares = List.filled(burned.size, 0)
-  for given in 0..100 - left_over {
-    invariant shares.size == burned.size and shares.sum() == given
-
-    owed = List.filled_by(burned.size, at => burned[at] * 100 - shares[at] * body.full_fat)
-    shares[owed.find_max_by(it => it) else panic("some fat was burned")] += 1
-  }
-
-  shares + [left_over]
-}
-
-fn percent(fat: Int) -> Int { (fat * 100 + body.full_fat / 2) / body.full_fat }
-
 pub fn draw(edit frame: Frame, climb: Climb) {
   draw_map(edit frame, climb)
   draw_activities(edit frame, climb.body)
@@ -80,7 +43,7 @@ fn draw_map(edit frame: Frame, climb: Climb) {
 
   frame.put_row(map_left, map_top + 2, legend + [run(" much", faint)])
 
-  shares = percentages(score.fat_by_pool(climb.body) + [climb.body.fat])
+  shares = score.percentages(score.fat_by_pool(climb.body) + [climb.body.fat])
   for pool in 0..ladder.pool_count {
     (left, top) = (map_left + pool * pool_width, map_bottom - map_rows - pool)
     frame.put(left, top - 1, "{pool + 1}", faint)
@@ -91,12 +54,7 @@ fn draw_map(edit frame: Frame, climb: Climb) {
 }
 
 fn draw_pool(edit frame: Frame, fish_body: Body, pool: Int, left: Int, top: Int) {
-  var squares = List.filled(map_rows * map_columns, 0)
-  for expense, fat in fish_body.burned {
-    if expense.pool == pool { squares[expense.row * map_columns + expense.column] += fat }
-  }
-
-  for at, fat in squares {
+  for at, fat in score.fat_by_square(fish_body, pool) {
     heat = heat_of(fat)
     style = Style { color: heat.color, background: :numbered(17) }
     frame.put(left + at % map_columns, top + at / map_columns, heat.glyph, style)
@@ -106,9 +64,8 @@ fn draw_pool(edit frame: Frame, fish_body: Body, pool: Int, left: Int, top: Int)
 }
 
 fn draw_activities(edit frame: Frame, fish_body: Body) {
-  amounts = Activity.all.map(activity => burned_where(fish_body, it => it.activity == activity))
-    + [fish_body.fat]
-  for at, share in percentages(amounts) {
+  amounts = score.fat_by_activity(fish_body) + [fish_body.fat]
+  for at, share in score.percentages(amounts) {
     (label, color) = if Activity.all.get(at) is some(activity) {
       (activity.label, gauges.amber)
     } else {

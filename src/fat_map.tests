@@ -29,7 +29,6 @@ fn percentages_in(lines: [Str]) -> List<Int> {
 
 expect heat_of(0) == :untouched and heat_of(1) == :low and heat_of(499) == :low
 expect heat_of(500) == :medium and heat_of(1250) == :high and heat_of(body.full_fat) == :highest
-expect percentages([41_666, 41_667, 41_667]) == [33, 34, 33]
 
 test "the pools and the activities each account for all of the fat" {
   route = each(Route.all)

@@ -16,6 +16,13 @@ test in_eggs {
   [38, 0, 12]     => [2, 0, 0]
 }
 
+test percentages {
+  [41_666, 41_667, 41_667] => [33, 34, 33]
+  [625, 124_375]           => [0, 100]
+  [626, 124_374]           => [1, 99]
+  [625, 625, 123_750]      => [1, 0, 99]
+}
+
 test worst_pool {
   [3, 9, -20, 9] => 1
   [none, 1]      => 1
