@@ -1,11 +1,11 @@
 // The screen at the end of a run: a headline with her eggs and par's, above one of two pages.
-import extra/tui { Frame, Style }
+import extra/tui { Frame }
 import ./body
 import ./climb { Climb }
 import ./fat_map
-import ./gauges { faint, run, strong }
-import ./scene
+import ./gauges
 import ./scorecard
+import ./theme { faint, strong, styled }
 
 pub type Page = map | scorecard
 
@@ -24,18 +24,20 @@ pub fn draw(edit frame: Frame, climb: Climb, par_climb: Climb, page: Page) {
 
 fn draw_headline(edit frame: Frame, climb: Climb, par_eggs: Size) {
   time = gauges.time_text(climb.ticks)
-  eggs = Style { color: scene.salmon, bold: true }
   if climb.ending() == :reached_lake {
     frame.put_row(left, 0, [
-      run("She reached the lake in {time}, with ", strong),
-      run("{climb.eggs().with_commas()} of her {body.max_eggs.with_commas()} eggs", eggs),
-      run(" left to lay.", strong),
+      styled("She reached the lake in {time}, with ", strong),
+      styled(
+        "{climb.eggs().with_commas()} of her {body.max_eggs.with_commas()} eggs",
+        theme.bold_salmon,
+      ),
+      styled(" left to lay.", strong),
     ])
     frame.put(
       left,
       1,
       "●".repeat((climb.eggs() * 50).ceil_div(body.max_eggs)).pad_end(50, '.'),
-      eggs,
+      theme.bold_salmon,
     )
   } else {
     frame.put(left, 0, "Her fat ran out after {time}, and she lays no eggs.", strong)
@@ -43,9 +45,9 @@ fn draw_headline(edit frame: Frame, climb: Climb, par_eggs: Size) {
   }
 
   frame.put_row(left, 2, [
-    run("Par is {par_eggs.with_commas()} eggs, so she's "),
-    run(standing(climb.eggs(), par_eggs), strong),
-    run("."),
+    styled("Par is {par_eggs.with_commas()} eggs, so she's "),
+    styled(standing(climb.eggs(), par_eggs), strong),
+    styled("."),
   ])
 }
 

@@ -3,21 +3,15 @@ import extra/tui { Color, Run, Style }
 import ./body
 import ./climb { Climb }
 import ./ladder
-import ./scene
 import ./station { Notice, Station, ticks_per_second }
-
-pub const faint = Style { color: :numbered(245) }
-pub const strong = Style { bold: true }
-pub const amber: Color = :numbered(214)
-
-pub fn run(text: Str, style: Style = Style {}) -> Run { Run { text, style } }
+import ./theme { faint, strong, styled }
 
 // It's empty only when there's nothing at all.
 pub fn bar(amount: Size, full: Size, width: Size, color: Color) -> List<Run> {
   filled = (amount * width).ceil_div(full)
   [
-    run("█".repeat(filled), Style { color }),
-    run("░".repeat(width - filled), Style { color: :numbered(239) }),
+    styled("█".repeat(filled), Style { color }),
+    styled("░".repeat(width - filled), Style { color: theme.unlit }),
   ]
 }
 
@@ -29,24 +23,24 @@ pub fn time_text(ticks: Size) -> Text {
 }
 
 pub fn place_row(climb: Climb) -> List<Run> {
-  var row: List<Run> = [run(" ")]
+  var row: List<Run> = [styled(" ")]
   for level in 0..ladder.pool_count {
     color: Color = if level == climb.level() {
-      scene.salmon
+      theme.salmon
     } else if level < climb.level() {
-      :numbered(33)
+      theme.pool_behind
     } else {
-      :numbered(239)
+      theme.unlit
     }
 
-    row.push(run(scene.eighths[level + 1], Style { color }))
+    row.push(styled(theme.eighths[level + 1], Style { color }))
   }
 
-  pool = climb.ladder().pools.get(climb.level()) else return row + [run("  The lake", strong)]
+  pool = climb.ladder().pools.get(climb.level()) else return row + [styled("  The lake", strong)]
   jet = speed_text(pool.jet * climb.station.flow / 100)
   row + [
-    run("  {pool.title}", strong),
-    run(
+    styled("  {pool.title}", strong),
+    styled(
       "  pool {climb.level() + 1} of {ladder.pool_count}   wall {pool.wall_height / 10} cm   jet {jet} m/s   {time_text(climb.ticks)}",
       faint,
     ),
@@ -54,19 +48,19 @@ pub fn place_row(climb: Climb) -> List<Run> {
 }
 
 pub fn station_row(station: Station, ticks: Size) -> List<Run> {
-  var row: List<Run> = [run(" Turbines ")]
+  var row: List<Run> = [styled(" Turbines ")]
   for turbine in 0..2 {
     blade = ["|", "/", "-", "\\"][ticks / 2 % 4]
     row.push(
       if turbine < station.turbines {
-        run("({blade})", Style { color: amber })
+        styled("({blade})", Style { color: theme.surge })
       } else {
-        run("( )", faint)
+        styled("( )", faint)
       }
     )
   }
 
-  row.push(run("  flow {station.flow}%  "))
+  row.push(styled("  flow {station.flow}%  "))
   if station.notice() is some(notice) { row.push(announcement(notice, station.turbines)) }
   row
 }
@@ -76,9 +70,9 @@ fn announcement(notice: Notice, running: station.Turbines) -> Run {
   change = "to {station.flow_with(notice.turbines)}% in {seconds} s"
   style = Style { bold: true, reverse: true }
   if notice.turbines > running {
-    run(" ▲ SURGE {change}: higher leaps, harder jets ", Style { ..style, color: amber })
+    styled(" ▲ SURGE {change}: higher leaps, harder jets ", Style { ..style, color: theme.surge })
   } else {
-    run(" ▼ EASING {change}: lower leaps, softer jets ", Style { ..style, color: :numbered(80) })
+    styled(" ▼ EASING {change}: lower leaps, softer jets ", Style { ..style, color: theme.easing })
   }
 }
 
@@ -86,34 +80,33 @@ pub fn body_row(climb: Climb) -> List<Run> {
   (fat, strength) = (climb.body.fat, climb.body.strength)
   speed = climb.fish.speed
   effort_color: Color = if speed <= body.resting_speed {
-    :numbered(114)
+    theme.rested
   } else if speed <= body.sustained_speed {
     :usual
   } else {
-    :numbered(203)
+    theme.tired
   }
 
+  strength_color = if strength < body.full_strength / 4 { theme.tired } else { theme.rested }
   effort = match climb.fish.flight {
     some(_) => "  In the air"
     none if climb.fish.slowing_from is not none => "  Slowing {speed_text(speed)} m/s"
     none => "  {climb.activity().label} {speed_text(speed)} m/s"
   }
 
-  [run(" Fat ")]
-    + bar(fat, body.full_fat, 14, scene.salmon)
-    + [run("{body.eggs_from(fat).with_commas().pad_start(6)} eggs  Sprint ")]
-    + bar(
-      strength,
-      body.full_strength,
-      14,
-      :numbered(if strength < body.full_strength / 4 { 203 } else { 114 }),
-    )
-    + [run(effort, Style { color: effort_color })]
+  [styled(" Fat ")]
+    + bar(fat, body.full_fat, 14, theme.salmon)
+    + [styled("{body.eggs_from(fat).with_commas().pad_start(6)} eggs  Sprint ")]
+    + bar(strength, body.full_strength, 14, strength_color)
+    + [styled(effort, Style { color: effort_color })]
 }
 
 // Each pair is a key and what it does.
 pub fn keys_row(keys: [(Str, Str)]) -> List<Run> {
   var row = List<Run>()
-  for (key, action) in keys { row += [run(" {key} ", strong), run("{action}  ", faint)] }
+  for (key, action) in keys {
+    row += [styled(" {key} ", strong), styled("{action}  ", faint)]
+  }
+
   row
 }

@@ -5,7 +5,9 @@ import ./ladders { original }
 import ./pilot
 
 expect speed_text(160) == "3.2" and time_text(1300) == "1:05"
-expect text_of(bar(0, 1000, 4, amber)) == "░░░░" and text_of(bar(1, 1000, 4, amber)) == "█░░░"
+
+expect text_of(bar(0, 1000, 4, theme.spent)) == "░░░░"
+  and text_of(bar(1, 1000, 4, theme.spent)) == "█░░░"
 
 test "a fresh run's gauges" {
   climb = Climb.new(original, 1)
@@ -99,7 +101,7 @@ test "the top row follows the pool, the clock and the surge in the jet" {
   expect text_of(place_row(climb))
     == " ▁▂▃▄▅▆▇█  High Sill  pool 3 of 8   wall 80 cm   jet 2.0 m/s   {time_text(climb.ticks)}"
   expect place_row(climb)
-      .filter(piece => piece.style.color == scene.salmon)
+      .filter(piece => piece.style.color == theme.salmon)
       .map(piece => piece.text)
     == ["▃"]
   expect text_of(place_row(pilot.play(1, :over))) == " ▁▂▃▄▅▆▇█  The lake"

@@ -1,7 +1,6 @@
 // The page that's shown before a run, and while one is paused.
 import extra/tui { Frame, Style }
-import ./gauges { faint, run, strong }
-import ./scene
+import ./theme { faint, strong, styled }
 
 pub const size = (74, 22)
 
@@ -34,8 +33,8 @@ const rules: List<Text> = [
 
 pub fn draw(edit frame: Frame) {
   frame.put_row(0, 0, [
-    run("UP THE FISH LADDER", Style { color: scene.salmon, bold: true }),
-    run("   Take a salmon up eight pools and past the dam.", faint),
+    styled("UP THE FISH LADDER", theme.bold_salmon),
+    styled("   Take a salmon up eight pools and past the dam.", faint),
   ])
   for row, line in pool {
     for column, char in line.char_list() {
@@ -43,14 +42,14 @@ pub fn draw(edit frame: Frame) {
         column,
         2 + row,
         "{char}",
-        if char == '█' { faint } else { Style { color: :numbered(75) } },
+        if char == '█' { faint } else { Style { color: theme.diagram } },
       )
     }
   }
 
-  frame.put(32, 6, "><(°>", Style { color: scene.salmon, bold: true })
+  frame.put(32, 6, "><(°>", theme.bold_salmon)
   for row, (keys, effect) in advice {
-    frame.put_row(0, 10 + row, [run(keys.pad_end(14), strong), run(effect)])
+    frame.put_row(0, 10 + row, [styled(keys.pad_end(14), strong), styled(effect)])
   }
 
   for row, line in rules { frame.put(0, 16 + row, line, Style {}) }

@@ -7,6 +7,7 @@ import ./climb { Climb }
 import ./current
 import ./ladder { Ladder }
 import ./station { Flow }
+import ./theme { eighths }
 import ./vector { Vector }
 
 // How much of the world is needed to show a whole pool, and the leap out of it.
@@ -16,14 +17,8 @@ const least_view = Vector { x: 6400, y: 4000 }
 const normal_cell = Vector { x: 100, y: 200 }
 const zoomed_cell = Vector { x: 50, y: 100 }
 
-const sky: Color = :numbered(233)
-const dam: Color = :numbered(235)
-const concrete: Color = :numbered(245)
-const bedrock: Color = :numbered(239)
-const slack_water: Color = :numbered(17)
 const bright_green: Color = :numbered(10)
 const bright_cyan: Color = :numbered(14)
-pub const salmon: Color = :numbered(209)
 
 // The point to put in the middle of the picture, to show a pool and the leap out of it.
 pub fn center_of(on: Ladder, level: ladder.Level) -> Vector {
@@ -99,19 +94,16 @@ pub fn draw(
   draw_fish(edit frame, viewport, climb)
 }
 
-// Blocks that fill a cell from the bottom, by eighths.
-pub const eighths: [Str; 9] = [" ", "▁", "▂", "▃", "▄", "▅", "▆", "▇", "█"]
-
 // What's in the cell whose middle is `point`, leaving out what moves through it.
 fn Viewport.scenery(self, point: Vector) -> (Str, Style) {
   bottom = point.y - @cell.y / 2
   rock = ((@ladder.floor_at(point.x) - bottom) * 8 / @cell.y).clamp(0, 8)
-  if rock == 8 or point.x < 0 { return ("█", Style { color: bedrock }) }
-  if @ladder.touches_wall(point) { return ("█", Style { color: concrete }) }
+  if rock == 8 or point.x < 0 { return ("█", Style { color: theme.bedrock }) }
+  if @ladder.touches_wall(point) { return ("█", Style { color: theme.concrete }) }
 
   surface = @ladder.surface_at(point.x)
   if point.y < surface {
-    return (eighths[rock], Style { color: bedrock, background: @water_color(point) })
+    return (eighths[rock], Style { color: theme.bedrock, background: @water_color(point) })
   }
 
   background = @backdrop(point)
@@ -124,7 +116,8 @@ fn Viewport.scenery(self, point: Vector) -> (Str, Style) {
 fn Viewport.backdrop(self, point: Vector) -> Color {
   is_dam = point.x < ladder.pool_count * ladder.pool_length
     and point.y < @ladder.surface(ladder.pool_count) + 400
-  if not is_dam { sky } else if point.x.floor_mod(1400) < 300 { :numbered(236) } else { dam }
+  if not is_dam { return theme.sky }
+  if point.x.floor_mod(1400) < 300 { theme.buttress } else { theme.dam }
 }
 
 // Slack water is darkest, and an upwelling is green.
@@ -132,7 +125,7 @@ fn Viewport.water_color(self, point: Vector) -> Color {
   velocity = current.at(@ladder, point, @flow)
   speed = velocity.length()
   is_rising = velocity.y > velocity.x.abs()
-  if speed <= body.resting_speed { return slack_water }
+  if speed <= body.resting_speed { return theme.slack_water }
 
   // The nearest of 16 colors to slow water is slack water's blue. Bright blue won't do either,
   // since Linux's console shows a bright background as the plain one.
@@ -213,7 +206,7 @@ fn draw_specks(edit frame: Frame, viewport: Viewport, level: ladder.Level) {
 // With 16 colors, all but slack water is as light as a speck's own tint.
 fn Viewport.speck_color(self, column: Int, row: Int, tint: Color) -> Color {
   if @palette is not :ansi16 { return tint }
-  if @water_color(@point_at(column, row)) == slack_water { :cyan } else { :black }
+  if @water_color(@point_at(column, row)) == theme.slack_water { :cyan } else { :black }
 }
 
 // The glyphs alone tell the currents apart, for a terminal with no colors.
@@ -238,7 +231,7 @@ fn draw_overflow(edit frame: Frame, viewport: Viewport, level: ladder.Level) {
   sheet = eighths[viewport.flow / 40 - 1]
   for along in 0..ladder.wall_thickness by viewport.cell.x {
     (column, row) = viewport.cell_of(lip.plus(Vector { x: along }))
-    viewport.mark(edit frame, column, row, sheet, Style { color: :numbered(26) })
+    viewport.mark(edit frame, column, row, sheet, Style { color: theme.overflow })
   }
 
   height = viewport.ladder.pools[level].wall_height
@@ -247,9 +240,7 @@ fn draw_overflow(edit frame: Frame, viewport: Viewport, level: ladder.Level) {
     drop = max(height * out * out / (reach * reach), 1)
     (column, row) = viewport.cell_of(lip.minus(Vector { x: out * viewport.cell.x, y: drop }))
     foam = viewport.flow / 40 - 2 + (out - viewport.ticks / 2).floor_mod(2)
-    viewport.mark(edit frame, column, row, ["·", "░", "▒", "▓"][foam], Style {
-      color: :numbered(153),
-    })
+    viewport.mark(edit frame, column, row, ["·", "░", "▒", "▓"][foam], Style { color: theme.foam })
   }
 }
 
@@ -265,9 +256,9 @@ fn is_lining_up(climb: Climb) -> Bool {
 fn draw_guide(edit frame: Frame, viewport: Viewport, climb: Climb) {
   forecast = climb.forecast_leap()
   (glyph, color) = if forecast.clears_wall {
-    ("●", Color.numbered(120))
+    ("●", theme.leap_clears)
   } else {
-    ("×", Color.numbered(246))
+    ("×", theme.leap_fails)
   }
 
   var points = forecast.path.filter(point => point.y > viewport.ladder.surface_at(point.x))
@@ -311,9 +302,6 @@ fn draw_fish(edit frame: Frame, viewport: Viewport, climb: Climb) {
   for at, char in sprite {
     is_tail = if faces_upstream { at < middle } else { at > middle }
     char_row = if is_tail { row + tail_drop } else { row }
-    viewport.mark(edit frame, column - middle + at, char_row, "{char}", Style {
-      color: salmon,
-      bold: true,
-    })
+    viewport.mark(edit frame, column - middle + at, char_row, "{char}", theme.bold_salmon)
   }
 }

@@ -1,8 +1,9 @@
 // The closing screen's second page: what each pool cost the player and par.
 import extra/tui { Frame, Style }
 import ./climb { Climb }
-import ./gauges { faint, strong }
+import ./gauges
 import ./score { Leg }
+import ./theme { faint, strong }
 
 const left = 2
 const top = 4
@@ -43,7 +44,7 @@ pub fn draw(edit frame: Frame, climb: Climb, par_climb: Climb) {
   (my_legs, par_legs) = (score.legs(climb), score.legs(par_climb))
   losses = List.filled_by(my_legs.size, at => score.loss(my_legs[at], par_legs[at]))
   worst = score.worst_pool(losses)
-  marked = Style { color: gauges.amber, bold: true }
+  marked = Style { color: theme.spent, bold: true }
 
   frame.put(left, top, heading.text(), faint)
   for at, pool in climb.ladder().pools {

@@ -12,6 +12,7 @@ import ./ladders
 import ./output { Output }
 import ./pace
 import ./scene
+import ./theme { faint, styled }
 
 const min_columns = 80
 const min_rows = 24
@@ -185,7 +186,7 @@ fn show_closing(app: App, par_climb: Climb, page: closing.Page) {
 }
 
 fn numbers(app: App) {
-  line([gauges.run(" Ladder {app.climb.ladder().number}, seed {app.seed}", gauges.faint)])
+  line([styled(" Ladder {app.climb.ladder().number}, seed {app.seed}", faint)])
 }
 
 fn keys(pairs: [(Str, Str)]) { line(gauges.keys_row(pairs)) }
