@@ -120,7 +120,9 @@ pub fn Player.follow_guide(edit self, ticks_between: Int) {
 }
 
 pub fn Player.frame(edit self) -> Frame {
-  @session.render((edit provider) => with ui.View = edit provider { view.show(edit @app) })
+  @session.render((edit provider) => with ui.View = edit provider {
+    view.show(edit @app, :ansi256)
+  })
 }
 
 pub fn Player.screen(edit self) -> Text { @frame().text() }

@@ -9,6 +9,7 @@ import ./ladder { Ladder }
 import ./station { Flow }
 import ./theme { eighths }
 import ./vector { Vector }
+import ./water { Water }
 
 // How much of the world is needed to show a whole pool, and the leap out of it.
 const least_view = Vector { x: 6400, y: 4000 }
@@ -16,9 +17,6 @@ const least_view = Vector { x: 6400, y: 4000 }
 // What a cell covers. Each height in the ladder is a whole number of rows at both sizes.
 const normal_cell = Vector { x: 100, y: 200 }
 const zoomed_cell = Vector { x: 50, y: 100 }
-
-const bright_green: Color = :numbered(10)
-const bright_cyan: Color = :numbered(14)
 
 // The point to put in the middle of the picture, to show a pool and the leap out of it.
 pub fn center_of(on: Ladder, level: ladder.Level) -> Vector {
@@ -74,7 +72,7 @@ pub fn draw(
   climb: Climb,
   camera: Vector,
   shows_guide: Bool,
-  palette: ColorSupport = :ansi256,
+  palette: ColorSupport,
 ) {
   viewport = viewport_for(frame, climb, camera, palette)
   for row in 0..frame.rows {
@@ -120,42 +118,10 @@ fn Viewport.backdrop(self, point: Vector) -> Color {
   if point.x.floor_mod(1400) < 300 { theme.buttress } else { theme.dam }
 }
 
-// Slack water is darkest, and an upwelling is green.
+fn Viewport.water_at(self, point: Vector) -> Water { Water(current.at(@ladder, point, @flow)) }
+
 fn Viewport.water_color(self, point: Vector) -> Color {
-  velocity = current.at(@ladder, point, @flow)
-  speed = velocity.length()
-  is_rising = velocity.y > velocity.x.abs()
-  if speed <= body.resting_speed { return theme.slack_water }
-
-  // The nearest of 16 colors to slow water is slack water's blue. Bright blue won't do either,
-  // since Linux's console shows a bright background as the plain one.
-  if @palette is :ansi16 {
-    return if is_rising {
-      bright_green
-    } else if speed <= body.sustained_speed {
-      :cyan
-    } else {
-      bright_cyan
-    }
-  }
-
-  if is_rising {
-    return :numbered(if speed < 28 { 23 } else if speed < 45 { 30 } else { 37 })
-  }
-
-  :numbered(
-    if speed < 35 {
-      18
-    } else if speed < 60 {
-      19
-    } else if speed < 90 {
-      26
-    } else if speed < 125 {
-      33
-    } else {
-      39
-    }
-  )
+  theme.water_color(@water_at(point), @palette)
 }
 
 // In eighths of a cell. Ripples run downstream, and the water heaps up over an upwelling.
@@ -164,12 +130,16 @@ fn Viewport.wave_height(self, below: Vector) -> Int {
   min(ripple + current.at(@ladder, below, @flow).y / 12, 7)
 }
 
-// Draws a glyph over the scenery, unless there's concrete in the way.
+// What a glyph in this cell would be drawn on. It's none if there's concrete in the way.
+fn Viewport.background_at(self, column: Int, row: Int) -> Color? {
+  (glyph, style) = @scenery(@point_at(column, row))
+  if glyph == "█" { none } else { style.background }
+}
+
+// Draws a glyph over the scenery.
 fn Viewport.mark(self, edit frame: Frame, column: Int, row: Int, glyph: Str, style: Style) {
-  (behind, scenery) = @scenery(@point_at(column, row))
-  if behind != "█" {
-    frame.put(column, row, glyph, Style { ..style, background: scenery.background })
-  }
+  background = @background_at(column, row) else return
+  frame.put(column, row, glyph, Style { ..style, background })
 }
 
 const specks_per_pool = 90
@@ -196,29 +166,11 @@ fn draw_specks(edit frame: Frame, viewport: Viewport, level: ladder.Level) {
       < viewport.ladder.surface_at(point.x)
     if not is_clear { continue }
 
-    (glyph, tint) = speck_look(current.at(viewport.ladder, point, viewport.flow))
     (column, row) = viewport.cell_of(point)
-    color = viewport.speck_color(column, row, tint)
-    viewport.mark(edit frame, column, row, glyph, Style { color })
+    background = viewport.background_at(column, row) else continue
+    (glyph, style) = theme.speck(viewport.water_at(point), background, viewport.palette)
+    frame.put(column, row, glyph, style)
   }
-}
-
-// With 16 colors, all but slack water is as light as a speck's own tint.
-fn Viewport.speck_color(self, column: Int, row: Int, tint: Color) -> Color {
-  if @palette is not :ansi16 { return tint }
-  if @water_color(@point_at(column, row)) == theme.slack_water { :cyan } else { :black }
-}
-
-// The glyphs alone tell the currents apart, for a terminal with no colors.
-fn speck_look(velocity: Vector) -> (Str, Color) {
-  speed = velocity.length()
-  if speed <= body.resting_speed { return ("·", :numbered(25)) }
-  if velocity.y > velocity.x.abs() {
-    return (if speed < 40 { "o" } else { "O" }, :numbered(159))
-  }
-
-  if velocity.x > 0 { return ("›", :numbered(75)) }
-  if speed <= body.sustained_speed { ("‹", :numbered(75)) } else { ("«", :numbered(195)) }
 }
 
 // The water that pours over a wall shoots clear of the corner beneath it.

@@ -12,7 +12,13 @@ pub fn row_height(screen: (Int, Int)) -> Int {
 
 fn picture(climb: Climb) -> List<Text> {
   var frame = Frame.new((80, 20))
-  draw(edit frame, climb, center_of(climb.ladder(), climb.level()), shows_guide: true)
+  draw(
+    edit frame,
+    climb,
+    center_of(climb.ladder(), climb.level()),
+    shows_guide: true,
+    palette: :ansi256,
+  )
   frame.text().lines().map(line => "{line.pad_end(80)}")
 }
 
@@ -57,7 +63,13 @@ test "the specks move, and show more fast water in a surge" {
 test "a frame with room for it gets a picture twice the size" {
   (size, fish) = each(((128, 40), "><(((((°>"), ((127, 40), "><(°>"), ((128, 39), "><(°>"))
   var frame = Frame.new(size)
-  draw(edit frame, Climb.new(original, 1), center_of(original, 0), shows_guide: true)
+  draw(
+    edit frame,
+    Climb.new(original, 1),
+    center_of(original, 0),
+    shows_guide: true,
+    palette: :ansi256,
+  )
   expect frame.text().contains(fish)
 }
 
@@ -65,7 +77,7 @@ test "the darkest water is just the water that's slack enough to rest in" {
   (level, flow) = (each(0..ladder.pool_count), each(100, 120, 180))
   var climb = Climb.new(original, 1), frame = Frame.new((80, 20))
   pilot.wait_until(edit climb, now => now.station.flow == flow)
-  draw(edit frame, climb, center_of(original, level), shows_guide: false)
+  draw(edit frame, climb, center_of(original, level), shows_guide: false, palette: :ansi256)
 
   // Each cell is 100 by 200. The first pool is off center, since nothing lies behind it.
   left = if level == 0 { 4 } else { 14 }
@@ -79,14 +91,20 @@ test "the darkest water is just the water that's slack enough to rest in" {
 
 test "an upwelling is green" {
   var frame = Frame.new((80, 20))
-  draw(edit frame, Climb.new(original, 1), center_of(original, 0), shows_guide: false)
+  draw(
+    edit frame,
+    Climb.new(original, 1),
+    center_of(original, 0),
+    shows_guide: false,
+    palette: :ansi256,
+  )
   expect backgrounds(frame.runs()[6])[46] == :numbered(30)
 }
 
 test "a speck shows which way the water runs, and whether a tired fish could hold against it" {
   (x, y, glyph) =
     each((-15, 0, "·"), (16, 0, "›"), (-16, 0, "‹"), (-60, 0, "‹"), (-61, 0, "«"), (-5, 20, "o"))
-  expect speck_look(Vector { x, y }).0 == glyph
+  expect theme.speck(Water(Vector { x, y }), :usual, :ansi256).0 == glyph
 }
 
 test "the fish is drawn where it is" {
@@ -189,7 +207,7 @@ test "the guide can be seen whenever it's due, however deep or tired she is" (
 
     var frame = Frame.new(size)
     camera = center_of(on, climb.level())
-    draw(edit frame, climb, camera, shows_guide: true)
+    draw(edit frame, climb, camera, shows_guide: true, palette: :ansi256)
     guide = places_of(frame, ['×', '●'])
     expect guide.is_empty() != is_lining_up(climb)
     if is_lining_up(climb) and not would_leave_water(climb) {

@@ -42,7 +42,7 @@ fn another_ladder(leaving: Ladder) -> Ladder {
 
 // This runs again after every key or timer, so change the state only inside a handler, such as
 // `if ui.every(…)`.
-pub fn show(edit app: App, palette: ColorSupport = :ansi256) {
+pub fn show(edit app: App, palette: ColorSupport) {
   // Each beat of the timer is one tick at most, so a notice is never cut short.
   claim App.tick.calls.size <= 1
   claim before App.tick(_) { ui.every(_, 50ms) returned true }
