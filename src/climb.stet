@@ -94,102 +94,20 @@ pub fn Climb.obey(edit self, command: Command) {
 }
 
 pub fn Climb.tick(edit self) {
+  spec is_over = (old self).ending() is not none
   spec water = current.at(old @fish.ladder, old @fish.position, old @station.flow)
 
-  // Whatever it leans on, it never pays for less than the water that goes past it, and can't rest
-  // while that's faster than 0.3 m/s.
-  claim if (old self).ending() is none and old @fish.flight is none {
-    passing = @fish.position.minus(old @fish.position).minus(water).length()
-    @body.fat <= max(old @body.fat - body.cost(passing), 0)
-      and (passing <= 15 or @body.strength <= old @body.strength)
-  }
-
-  // It pays for one speed: the faster of how hard it swims and how fast the water goes past it.
-  claim if (old self).ending() is none and old @fish.flight is none {
-    passing = @fish.position.minus(old @fish.position).minus(water).length()
-    @fish.speed == max(@fish.swim.length(), passing)
-      and @body.fat == max(old @body.fat - body.cost(@fish.speed), 0)
-  }
-
-  // The air costs no more than keeping still, and neither tires nor rests it.
-  claim if (old self).ending() is none and old @fish.flight is not none {
-    @body.fat == max(old @body.fat - body.cost(0), 0) and @body.strength == old @body.strength
-  }
-
-  // In open water, it moves by the velocity that it pays for, plus the current.
-  claim if (old self).ending() is none
-      and old @fish.flight is none
-      and fish.is_open_water(
-        @fish.ladder,
-        old @fish.position,
-        (old @fish.position).plus(@fish.swim.plus(water)),
-      ) {
-    @fish.position == (old @fish.position).plus(@fish.swim.plus(water))
-      and @fish.speed == @fish.swim.length()
-  }
-
-  // To hold still in open water, it has to match the current.
-  claim if (old self).ending() is none
-      and old @fish.flight is none
-      and fish.is_open_water(
-        @fish.ladder,
-        old @fish.position,
-        (old @fish.position).plus(@fish.swim.plus(water)),
-      )
-      and @fish.position == old @fish.position {
-    @fish.swim.plus(water) == Vector {}
-  }
-
-  // The current that helps a leap is the one at the place and the moment of takeoff.
-  claim if old @fish.flight is none and @fish.flight is some(velocity) {
-    velocity == @fish.swim.plus(water)
-  }
-
-  claim if (old self).ending() is none { fish.flies_freely(old @fish, @fish) }
-
-  // Strength comes back exactly when it rests in the water.
-  claim if (old self).ending() is none and old @body.strength < body.full_strength {
-    (@body.strength > old @body.strength)
-      == (old @fish.flight is none and @fish.speed <= body.resting_speed)
-  }
-
-  // It's only said to be resting after a tick that was rest: one that was spent in the water, at a
-  // speed that brings back any strength that's missing.
-  claim if (old self).ending() is none and @activity() is :resting {
-    old @fish.flight is none
-      and (@body.strength > old @body.strength or @body.strength == body.full_strength)
-  }
-
-  // It's used up exactly when the fish swims faster than it can keep up.
-  claim if (old self).ending() is none and old @body.strength > 0 {
-    (@body.strength < old @body.strength)
-      == (old @fish.flight is none and @fish.speed > body.sustained_speed)
-  }
-
-  claim if (old self).ending() is none and old @fish.flight is none and old @body.strength == 0 {
-    @fish.burst is none
-  }
-
-  // What it burns is recorded in the square where it is, and no other record changes.
-  claim every expense: Expense {
-    activity: Activity = if old @fish.flight is none { @activity() } else { :leaping }
-    added = if expense == expense_at(@fish.ladder, @fish.position, activity) {
-      old @body.fat - @body.fat
-    } else {
-      0
-    }
-
-    (@body.burned.get(expense) else 0) == ((old @body.burned).get(expense) else 0) + added
-  }
-
-  // The clock and the station move on just once.
-  claim if (old self).ending() is none {
-    @ticks == old @ticks + 1
-      and station.keeps_its_word(old @station, @station)
-      and station.flow_follows_turbines(old @station, @station)
-  }
-
-  claim if (old self).ending() is not none { identical(self, old self) }
+  // A run that's over stays as it is. Any other keeps each of the rules that are defined below.
+  claim if is_over { identical(self, old self) }
+  claim is_over or pays_by_her_speed(old self, self, water)
+  claim is_over or gains_nothing_by_leaning(old self, self, water)
+  claim is_over or moves_with_the_water(old self, self, water)
+  claim is_over or leaps_with_the_water(old self, self, water)
+  claim is_over or recovers_only_by_rest(old self, self)
+  claim is_over or is_resting_only_after_rest(old self, self)
+  claim is_over or tires_only_by_speed(old self, self)
+  claim is_over or records_what_she_burns(old self, self)
+  claim is_over or moves_on_once(old self, self)
 
   if @ending() is not none { return }
   was_in_water = @fish.flight is none
@@ -208,6 +126,97 @@ pub fn Climb.tick(edit self) {
   }
 
   @routes.truncate(@level())
+}
+
+// She pays for one speed: the faster of how hard she swims and how fast the water goes past her.
+// The air costs no more than keeping still, and neither tires nor rests her.
+spec fn pays_by_her_speed(before: Climb, after: Climb, water: Vector) -> Bool {
+  if before.fish.flight is none {
+    after.fish.speed == max(after.fish.swim.length(), passing_speed(before, after, water))
+      and after.body.fat == max(before.body.fat - body.cost(after.fish.speed), 0)
+  } else {
+    after.body.fat == max(before.body.fat - body.cost(0), 0)
+      and after.body.strength == before.body.strength
+  }
+}
+
+// Whatever she leans on, she never pays for less than the water that goes past her, and can't rest
+// while that's faster than 0.3 m/s.
+spec fn gains_nothing_by_leaning(before: Climb, after: Climb, water: Vector) -> Bool {
+  if before.fish.flight is none {
+    passing = passing_speed(before, after, water)
+    after.body.fat <= max(before.body.fat - body.cost(passing), 0)
+      and (passing <= 15 or after.body.strength <= before.body.strength)
+  }
+}
+
+// In open water, she moves by the velocity that she pays for, plus the current. So to hold still,
+// she has to match the current.
+spec fn moves_with_the_water(before: Climb, after: Climb, water: Vector) -> Bool {
+  (from, step) = (before.fish.position, after.fish.swim.plus(water))
+  if before.fish.flight is none and fish.is_open_water(after.fish.ladder, from, from.plus(step)) {
+    after.fish.position == from.plus(step)
+      and after.fish.speed == after.fish.swim.length()
+      and if after.fish.position == from { step == Vector {} }
+  }
+}
+
+// The current that helps a leap is the one at the place and the moment of takeoff.
+spec fn leaps_with_the_water(before: Climb, after: Climb, water: Vector) -> Bool {
+  fish.flies_freely(before.fish, after.fish)
+    and if before.fish.flight is none and after.fish.flight is some(velocity) {
+      velocity == after.fish.swim.plus(water)
+    }
+}
+
+// Strength that's missing comes back exactly when she rests in the water.
+spec fn recovers_only_by_rest(before: Climb, after: Climb) -> Bool {
+  if before.body.strength < body.full_strength {
+    (after.body.strength > before.body.strength)
+      == (before.fish.flight is none and after.fish.speed <= body.resting_speed)
+  }
+}
+
+// She's only said to be resting after a tick in the water that brought back any missing strength.
+spec fn is_resting_only_after_rest(before: Climb, after: Climb) -> Bool {
+  if after.activity() is :resting {
+    before.fish.flight is none
+      and (after.body.strength > before.body.strength or after.body.strength == body.full_strength)
+  }
+}
+
+// Strength is used up exactly when she swims faster than she can keep up. With none left, a sprint
+// or a run-up ends.
+spec fn tires_only_by_speed(before: Climb, after: Climb) -> Bool {
+  was_in_water = before.fish.flight is none
+  if before.body.strength > 0 {
+    (after.body.strength < before.body.strength)
+      == (was_in_water and after.fish.speed > body.sustained_speed)
+  } else if was_in_water {
+    after.fish.burst is none
+  }
+}
+
+// What she burns is recorded in the square where she is, and no other record changes.
+spec fn records_what_she_burns(before: Climb, after: Climb) -> Bool {
+  activity: Activity = if before.fish.flight is none { after.activity() } else { :leaping }
+  here = expense_at(after.fish.ladder, after.fish.position, activity)
+  every expense: Expense {
+    added = if expense == here { before.body.fat - after.body.fat } else { 0 }
+    (after.body.burned.get(expense) else 0) == (before.body.burned.get(expense) else 0) + added
+  }
+}
+
+// The clock and the station move on by just one tick.
+spec fn moves_on_once(before: Climb, after: Climb) -> Bool {
+  after.ticks == before.ticks + 1
+    and station.keeps_its_word(before.station, after.station)
+    and station.flow_follows_turbines(before.station, after.station)
+}
+
+// How fast the water went past her, given how she really moved.
+spec fn passing_speed(before: Climb, after: Climb, water: Vector) -> Size {
+  after.fish.position.minus(before.fish.position).minus(water).length()
 }
 
 // The row of the account that its fat goes under. Slowing down counts as the burst before it.
