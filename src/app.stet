@@ -107,11 +107,11 @@ pub spec fn is_reached_by_waiting(before: Climb, after: Climb) -> Bool {
     and identical(after, after_waiting(before, after.ticks - before.ticks))
 }
 
-spec fn is_quiet_rest(run: Climb) -> Bool {
-  run.ending() is none
-    and run.activity() is :resting
-    and run.body.strength < 1000
-    and run.station.notice() is none
+spec fn is_quiet_rest(climb: Climb) -> Bool {
+  climb.ending() is none
+    and climb.activity() is :resting
+    and climb.body.strength < 1000
+    and climb.station.notice() is none
 }
 
 // Runs the ticks that the player would otherwise wait for.

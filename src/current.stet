@@ -69,9 +69,9 @@ fn jet(pool: Pool, place: Place) -> Vector {
     return Vector { x: -pool.jet }
   }
 
-  run = max(place.from_wall, 0)
-  across = bump(place.height - jet_height, 450 + run / 16)
-  Vector { x: -weighted(pool.jet, across, full - run * full / 6000) }
+  distance = max(place.from_wall, 0)
+  across = bump(place.height - jet_height, 450 + distance / 16)
+  Vector { x: -weighted(pool.jet, across, full - distance * full / 6000) }
 }
 
 // The pull toward the opening that leads back down to the pool `below`.

@@ -115,10 +115,10 @@ pub fn Ladder.slide(self, from: Vector, step: Vector) -> Vector {
 
   whole = @above_floor(from.plus(step))
   if not @touches_wall(whole, clearance) { return whole }
-  level = @above_floor(Vector { x: whole.x, y: from.y })
-  if not @touches_wall(level, clearance) { return level }
-  upright = @above_floor(Vector { x: from.x, y: whole.y })
-  if not @touches_wall(upright, clearance) { return upright }
+  sideways = @above_floor(Vector { x: whole.x, y: from.y })
+  if not @touches_wall(sideways, clearance) { return sideways }
+  up_or_down = @above_floor(Vector { x: from.x, y: whole.y })
+  if not @touches_wall(up_or_down, clearance) { return up_or_down }
   from
 }
 

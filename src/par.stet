@@ -30,21 +30,21 @@ const longest_plan = 15 * station.ticks_per_second
 pub fn play(on: Ladder, seed: Int) -> Climb { replay(on, seed, keys(on, seed)) }
 
 pub fn replay(on: Ladder, seed: Int, pressed: Keys) -> Climb {
-  var run = Climb.new(on, seed)
-  for key in pressed { press(edit run, key) }
-  run
+  var climb = Climb.new(on, seed)
+  for key in pressed { press(edit climb, key) }
+  climb
 }
 
-fn press(edit run: Climb, key: Command?) {
-  if key is some(command) { run.obey(command) }
-  run.tick()
+fn press(edit climb: Climb, key: Command?) {
+  if key is some(command) { climb.obey(command) }
+  climb.tick()
 }
 
 // Leaps alone are only for comparison.
 pub fn keys(on: Ladder, seed: Int, may_go_under: Bool = true) -> Keys {
-  var attempt = Attempt { run: Climb.new(on, seed) }
-  while attempt.run.ending() is none {
-    for key in next_keys(attempt.run, may_go_under) { attempt.press(key) }
+  var attempt = Attempt { climb: Climb.new(on, seed) }
+  while attempt.climb.ending() is none {
+    for key in next_keys(attempt.climb, may_go_under) { attempt.press(key) }
   }
 
   attempt.keys
@@ -52,8 +52,8 @@ pub fn keys(on: Ladder, seed: Int, may_go_under: Bool = true) -> Keys {
 
 // Only the next five seconds are certain. So she stops a longer plan to look again, and does that
 // for the last time when just five seconds of it are left.
-fn next_keys(run: Climb, may_go_under: Bool) -> Keys {
-  planned = plan(run.as_announced(), may_go_under)
+fn next_keys(climb: Climb, may_go_under: Bool) -> Keys {
+  planned = plan(climb.as_announced(), may_go_under)
   if planned.size <= warning_ticks { return planned }
   copy planned[..min(planned.size - warning_ticks, warning_ticks)]
 }
@@ -79,7 +79,7 @@ fn plan(known: Climb, may_go_under: Bool) -> Keys {
   rest(known)
 }
 
-fn is_at_foot(run: Climb) -> Bool { ladder.along_pool(run.fish.position.x) < foot_of_pool }
+fn is_at_foot(climb: Climb) -> Bool { ladder.along_pool(climb.fish.position.x) < foot_of_pool }
 
 // She waits only at the foot of a pool, since slack water further up may leave no room to line up
 // a leap. The surface run carries her back there.
@@ -89,22 +89,22 @@ fn rest(known: Climb) -> Keys {
   }
 
   corner = spot(known, ladder.wall_face - 600, 300)
-  var attempt = Attempt { run: known }
-  for _ in 0..glance_ticks / 2 { attempt.press(stroke_toward(attempt.run, corner)) }
+  var attempt = Attempt { climb: known }
+  for _ in 0..glance_ticks / 2 { attempt.press(stroke_toward(attempt.climb, corner)) }
   attempt.keys
 }
 
 // She rides the eddy toward the upwelling, and leaps as soon as that would clear the wall.
 fn go_over(known: Climb) -> Keys? {
   upwelling_at = known.ladder().pools[known.level()].upwelling_at
-  var approach = Attempt { run: known }
+  var approach = Attempt { climb: known }
   approach.swim_to(spot(known, upwelling_at + 800, cruising_depth))
   while approach.is_short_of(spot(known, upwelling_at + 300, cruising_depth)) {
     for _ in 0..2 { approach.press(:steer(:upstream)) }
     var leap = copy approach
     leap.press(:burst(:leap))
-    while leap.can_go_on() and leap.run.fish.is_leaping() { leap.press(none) }
-    if leap.run.level() > known.level() { return leap.keys }
+    while leap.can_go_on() and leap.climb.fish.is_leaping() { leap.press(none) }
+    if leap.climb.level() > known.level() { return leap.keys }
   }
 
   none
@@ -113,28 +113,28 @@ fn go_over(known: Climb) -> Keys? {
 // She leaves the eddy late, swims through the opening without a sprint, and rises out of its pull.
 // It's none if the jet makes that too dear.
 fn go_under(known: Climb) -> Keys? {
-  var dive = Attempt { run: known }
+  var dive = Attempt { climb: known }
   dive.head_for(spot(known, 1600, cruising_depth))  // Up to here, a leap would cost the same.
-  fat_at_fork = dive.run.body.fat
+  fat_at_fork = dive.climb.body.fat
   dive.head_for(spot(known, 900, cruising_depth))
   dive.head_for(spot(known, -600, 1400))
   dive.head_for(spot(known, -1000, 0))
-  is_cheap = fat_at_fork - dive.run.body.fat <= dearest_dive
-  if dive.run.level() > known.level() and is_cheap { dive.keys } else { none }
+  is_cheap = fat_at_fork - dive.climb.body.fat <= dearest_dive
+  if dive.climb.level() > known.level() and is_cheap { dive.keys } else { none }
 }
 
 // A point this far back from the wall of the pool that she's in, and this far below its surface.
-fn spot(run: Climb, from_wall: Int, depth: Int) -> Vector {
+fn spot(climb: Climb, from_wall: Int, depth: Int) -> Vector {
   Vector {
-    x: run.level() * ladder.pool_length + ladder.wall_face - from_wall,
-    y: run.ladder().surface(run.level()) - depth,
+    x: climb.level() * ladder.pool_length + ladder.wall_face - from_wall,
+    y: climb.ladder().surface(climb.level()) - depth,
   }
 }
 
 // It's none once she's within a stroke of the goal. A stroke outlasts its tick, so taking turns
 // between two keys makes a diagonal.
-fn stroke_toward(run: Climb, goal: Vector) -> Command? {
-  gap = goal.minus(run.fish.position)
+fn stroke_toward(climb: Climb, goal: Vector) -> Command? {
+  gap = goal.minus(climb.fish.position)
   across: Command? = if gap.x > 0 {
     :steer(:upstream)
   } else if gap.x < -280 {
@@ -151,28 +151,28 @@ fn stroke_toward(run: Climb, goal: Vector) -> Command? {
     none
   }
 
-  if run.ticks % 2 == 0 { across else upward } else { upward else across }
+  if climb.ticks % 2 == 0 { across else upward } else { upward else across }
 }
 
 // A run, and the keys that have been pressed in it since some moment.
-type Attempt { run: Climb, keys: Keys = [] }
+type Attempt { climb: Climb, keys: Keys = [] }
 
 fn Attempt.press(edit self, key: Command?) {
   @keys.push(key)
-  press(edit @run, key)
+  press(edit @climb, key)
 }
 
-fn Attempt.can_go_on(self) -> Bool { @keys.size < longest_plan and @run.ending() is none }
+fn Attempt.can_go_on(self) -> Bool { @keys.size < longest_plan and @climb.ending() is none }
 
 fn Attempt.is_short_of(self, goal: Vector) -> Bool {
-  @can_go_on() and @run.fish.position.x < goal.x
+  @can_go_on() and @climb.fish.position.x < goal.x
 }
 
 fn Attempt.swim_to(edit self, goal: Vector) {
-  while @can_go_on() and stroke_toward(@run, goal) is some(key) { @press(key) }
+  while @can_go_on() and stroke_toward(@climb, goal) is some(key) { @press(key) }
 }
 
 // This stops as soon as she's level with the goal, however far above or below it.
 fn Attempt.head_for(edit self, goal: Vector) {
-  while @is_short_of(goal) { @press(stroke_toward(@run, goal)) }
+  while @is_short_of(goal) { @press(stroke_toward(@climb, goal)) }
 }

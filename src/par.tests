@@ -17,10 +17,10 @@ test "over ladders 1 to 100, she goes under one wall in eight, and is the better
   var dives = 0, eggs = 0, eggs_by_leaps = 0
   for number in 1..=100 {
     on = ladders.numbered(u32(number))
-    (run, leaper) = (play(on, 7), replay(on, 7, keys(on, 7, may_go_under: false)))
-    expect run.eggs() > 0 and leaper.eggs() > 0 and not leaper.routes.has(:under)
-    dives += run.routes.count(route => route is :under)
-    eggs += run.eggs()
+    (climb, leaper) = (play(on, 7), replay(on, 7, keys(on, 7, may_go_under: false)))
+    expect climb.eggs() > 0 and leaper.eggs() > 0 and not leaper.routes.has(:under)
+    dives += climb.routes.count(route => route is :under)
+    eggs += climb.eggs()
     eggs_by_leaps += leaper.eggs()
   }
 
@@ -28,17 +28,17 @@ test "over ladders 1 to 100, she goes under one wall in eight, and is the better
 }
 
 // Even eight of her dearest pool wouldn't starve her.
-fn expect_easy_finish(run: Climb) {
-  expect run.ending() == :reached_lake
+fn expect_easy_finish(climb: Climb) {
+  expect climb.ending() == :reached_lake
   for pool in 0..ladder.pool_count {
-    expect recorded(run, it => it.pool == pool) < body.full_fat / ladder.pool_count
+    expect recorded(climb, it => it.pool == pool) < body.full_fat / ladder.pool_count
   }
 }
 
 test "she reaches the lake on any ladder, with any seed" (number: u32, seed: u32) {
-  run = play(ladders.numbered(number), seed)
-  expect_easy_finish(run)
-  expect run.ticks == keys(ladders.numbered(number), seed).size
+  climb = play(ladders.numbered(number), seed)
+  expect_easy_finish(climb)
+  expect climb.ticks == keys(ladders.numbered(number), seed).size
 }
 
 test "she climbs a ladder that has eight of any of the hardest pools" (seed: u32) {
@@ -57,17 +57,17 @@ test "she climbs a ladder that has eight of any of the hardest pools" (seed: u32
 }
 
 fn take_over_from_flailing(number: u32, seed: u32) -> Climb {
-  var run = Climb.new(ladders.numbered(number), seed), rng = random.new(seed)
+  var climb = Climb.new(ladders.numbered(number), seed), rng = random.new(seed)
   for _ in 0..rng.below(400) {
-    pilot.flail(edit run, edit rng)
-    run.tick()
+    pilot.flail(edit climb, edit rng)
+    climb.tick()
   }
 
-  while run.ending() is none {
-    for key in next_keys(run, may_go_under: true) { press(edit run, key) }
+  while climb.ending() is none {
+    for key in next_keys(climb, may_go_under: true) { press(edit climb, key) }
   }
 
-  run
+  climb
 }
 
 test "she finds her way on from wherever a flailing fish has got to" (number: u32, seed: u32) {
@@ -110,9 +110,9 @@ test "wherever she waits at the foot of a pool, a surge takes her over the harde
   pilot.wait_until(edit surge, now => now.station.flow == 180)
   for along in 300..foot_of_pool by 170 {
     for depth in 60..2000 by 70 {
-      var run = surge.as_announced()
-      pilot.swim_to(edit run, pilot.spot(0, ladder.wall_face - along, depth))
-      expect go_over(run) is not none
+      var climb = surge.as_announced()
+      pilot.swim_to(edit climb, pilot.spot(0, ladder.wall_face - along, depth))
+      expect go_over(climb) is not none
     }
   }
 }

@@ -95,15 +95,19 @@ pub fn Player.starve(edit self) {
 // She rides the eddy toward the upwelling and leaps when the guide says so. If it doesn't, she
 // waits in the corner by the wall until she's rested and the surge is on, and goes back to try
 // again.
-pub fn key_to_press(run: Climb, screen: Str, edit is_backing_off: Bool) -> Str {
+pub fn key_to_press(climb: Climb, screen: Str, edit is_backing_off: Bool) -> Str {
   from constants
 
   if screen.contains("●") { return " " }
-  position = run.fish.position
-  (along, depth) = (ladder.along_pool(position.x), run.ladder().surface_at(position.x) - position.y)
+  position = climb.fish.position
+  (along, depth) =
+    (ladder.along_pool(position.x), climb.ladder().surface_at(position.x) - position.y)
   if along < 3200 { is_backing_off = false }
-  if along > 4800 and run.body.strength > 600 and run.station.flow == 180 { is_backing_off = true }
-  if run.fish.is_leaping() { return "" }
+  if along > 4800 and climb.body.strength > 600 and climb.station.flow == 180 {
+    is_backing_off = true
+  }
+
+  if climb.fish.is_leaping() { return "" }
   if depth < 600 { return "s" }
   if depth > 900 { return "w" }
   if is_backing_off { "a" } else if along > 4800 { "" } else { "d" }

@@ -1,5 +1,5 @@
 // Tries README.md's advice on going over a wall.
-import ./climb
+import ./climb { placed }
 import ./current
 import ./ladder { Ladder, Pool }
 import ./ladders { original }
@@ -13,10 +13,10 @@ fn says(words: Str) -> Bool { readme.utf8_lossy().replace("\n", " ").contains(wo
 
 // She has a full sprint, and holds still for half a second first.
 fn clears_from(on: Ladder, level: ladder.Level, from_wall: Int, depth: Int, flow: Flow) -> Bool {
-  var run = climb.placed(pilot.spot(level, from_wall, depth, on), flow, on)
-  for _ in 0..10 { run.tick() }
-  pilot.leap(edit run)
-  run.routes.get(level) == :over
+  var climb = placed(pilot.spot(level, from_wall, depth, on), flow, on)
+  for _ in 0..10 { climb.tick() }
+  pilot.leap(edit climb)
+  climb.routes.get(level) == :over
 }
 
 test "from eight rows down at 128 by 44, a calm leap clears the low walls and The Cauldron's" {

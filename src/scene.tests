@@ -227,7 +227,7 @@ fn cells_in_16_colors(frame: Frame) -> List<List<(Char, Style)>> {
   _ = screen.push(display.draw(frame).bytes)
   screen.frame(0)
     .runs()
-    .map(row => row.flat_map(run => run.text.char_list().map(char => (char, run.style))))
+    .map(row => row.flat_map(piece => piece.text.char_list().map(char => (char, piece.style))))
 }
 
 // From the darkest to the lightest.

@@ -36,12 +36,12 @@ test "the screen shows the gauges of the run that's being played" {
   var player = Player.started()
   player.press("f")
   player.wait(145)  // A notice is up by now, whatever the seed.
-  (screen, run) = (player.screen(), player.app.climb)
+  (screen, climb) = (player.screen(), player.app.climb)
   lines = screen.lines()
-  expect run.station.notice() is not none
-  expect lines[0].trim() == text_of(gauges.place_row(run)).trim()
-  expect lines[1].trim() == text_of(gauges.station_row(run.station, run.ticks)).trim()
-  expect lines[22].trim() == text_of(gauges.body_row(run)).trim()
+  expect climb.station.notice() is not none
+  expect lines[0].trim() == text_of(gauges.place_row(climb)).trim()
+  expect lines[1].trim() == text_of(gauges.station_row(climb.station, climb.ticks)).trim()
+  expect lines[22].trim() == text_of(gauges.body_row(climb)).trim()
 }
 
 table effort_color_at(tick: Int) -> tui.Color {

@@ -33,13 +33,13 @@ fn Player.spent() -> Player {
 
 // A station can't be compared whole, so this goes by what it shows.
 fn expect_same_game(one: App, other: App) {
-  (run, other_run) = (one.climb, other.climb)
+  (climb, other_climb) = (one.climb, other.climb)
   expect screen_name(one) == screen_name(other)
     and one.seed == other.seed
     and one.camera == other.camera
-  expect run.ticks == other_run.ticks and run.routes == other_run.routes
-  expect run.fish == other_run.fish and run.body == other_run.body
-  expect gauges.station_row(run.station, 0) == gauges.station_row(other_run.station, 0)
+  expect climb.ticks == other_climb.ticks and climb.routes == other_climb.routes
+  expect climb.fish == other_climb.fish and climb.body == other_climb.body
+  expect gauges.station_row(climb.station, 0) == gauges.station_row(other_climb.station, 0)
 }
 
 // Presses Z, which has to leave the game just as it is.

@@ -71,11 +71,13 @@ test "no keys on a screen that's too small change anything, then or later" (seed
   player.wait(1)
   player.resize((80, 24))
   player.wait(3)
-  (app, run) = (player.app, untouched.climb)
+  (app, climb) = (player.app, untouched.climb)
   expect screen_name(app) == screen_name(untouched) and app.seed == 1 and app.shows_guide
   expect app.screen is not :closing(_, :scorecard)
   expect app.climb.ladder() == original
-  expect app.climb.ticks == run.ticks and app.climb.fish == run.fish and app.climb.body == run.body
+  expect app.climb.ticks == climb.ticks
+    and app.climb.fish == climb.fish
+    and app.climb.body == climb.body
   expect not player.session.has_quit()
 }
 
