@@ -27,7 +27,7 @@ test "steady swimming and flying neither tire nor refresh" {
   expect body.strength == 500
 }
 
-test "a fish that starves has burned just what it had" {
+test "a fish that starves has burned just what she had" {
   var body = Body.new()
   body.keep_up(160, 60)
   expect body.fat == 0 and body.burned.get(here) == full_fat

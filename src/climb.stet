@@ -1,4 +1,4 @@
-// One run up a ladder: the fish, its body and the power station, a tick at a time.
+// One run up a ladder: the fish, her body and the power station, a tick at a time.
 import ./body { Activity, Body, Expense }
 import ./current
 import ./fish { Burst, Direction, Fish }
@@ -219,7 +219,7 @@ spec fn passing_speed(before: Climb, after: Climb, water: Vector) -> Size {
   after.fish.position.minus(before.fish.position).minus(water).length()
 }
 
-// The row of the account that its fat goes under. Slowing down counts as the burst before it.
+// The row of the account that her fat goes under. Slowing down counts as the burst before it.
 pub fn Climb.activity(self) -> Activity {
   spec burst = @fish.burst else @fish.slowing_from
   claim (result is :sprinting) == (burst == :sprint)

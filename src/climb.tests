@@ -181,7 +181,7 @@ test "a fish that never sets off starves, and lays nothing" {
 }
 
 // The prover covers single ticks, so this looks at what takes many.
-test "no flailing strands the fish in the air, or loses track of its route" (seed: Int) {
+test "no flailing strands the fish in the air, or loses track of her route" (seed: Int) {
   on = each(original, ladders.numbered(u32.wrap(seed)))
   var climb = Climb.new(on, seed), rng = random.new(seed), airborne = 0
   while climb.ending() is none {

@@ -44,7 +44,7 @@ test "the pools and the activities each account for all of the fat" {
   expect text.count("% {route.name}") == 8
 }
 
-test "a fish that starved where it started has one hot square, and no eggs" {
+test "a fish that starved where she started has one hot square, and no eggs" {
   var climb = Climb.new(original, 1)
   pilot.wait_until(edit climb, _ => false)
   text = page_of(climb)

@@ -1,5 +1,5 @@
 // How the salmon moves. A terminal doesn't say when a key is released, so each press is one stroke,
-// and between strokes the fish swims against the current to hold its place.
+// and between strokes the fish swims against the current to hold her place.
 import ./body { resting_speed, sustained_speed }
 import ./ladder { Ladder }
 import ./vector { Vector }
@@ -10,20 +10,20 @@ const pace = 40
 // The hardest that a fish with some strength left will swim without being told to sprint.
 const steering_speed = 80
 
-// The most that its velocity through the water changes in a tick.
+// The most that her velocity through the water changes in a tick.
 const acceleration = 25
 
-// It has come to the velocity that it wants once it's this near, which is under half a step of the
-// gauge.
+// She has come to the velocity that she wants once she's this near, which is under half a step of
+// the gauge.
 const settled_gap = 2
 
 // Gentler than Earth's, so that there's time to watch a leap.
 const gravity = 16
 
-// How far below the surface it stays, unless it's leaping.
+// How far below the surface she stays, unless she's leaping.
 const least_depth = 50
 
-// The slowest that it skids over a wall. No key works there, so it mustn't take long.
+// The slowest that she skids over a wall. No key works there, so it mustn't take long.
 const least_skid = 40
 
 pub type Direction = upstream | downstream | up | down
@@ -40,10 +40,13 @@ fn Stroke.aged(self) -> Stroke {
   if @ticks_left <= 1 { Stroke {} } else { Stroke { ..self, ticks_left: @ticks_left - 1 } }
 }
 
-// `swim` is the velocity that it swims at, and `speed` is the faster of that and the water that
-// went past it in the last tick. They differ only when concrete or the surface is in its way. In
-// the air, `flight` is its velocity over the ground, and `swim` stays as it was at takeoff.
-// `slowing_from` is the burst that it's slowing down from, if any.
+// `swim` is the velocity that she swims at, and `speed` is the faster of that and the water that
+// went past her in the last tick. They differ only when concrete or the surface is in her way. In
+// the air, `flight` is her velocity over the ground, and `swim` stays as it was at takeoff.
+// `slowing_from` is the burst that she's slowing down from, if any.
+//
+// She carries the ladder because a claim on a type can only speak of its own fields, and the first
+// two below need to know where the concrete and the water are.
 pub type Fish {
   pub readonly ladder: Ladder,
   pub readonly position: Vector,
@@ -58,16 +61,16 @@ pub type Fish {
 }
   claim @ladder.fits_fish(@position)
 
-  // It's in flight exactly when it's out of the water.
+  // She's in flight exactly when she's out of the water.
   claim (@flight is none) == (@position.y < @ladder.surface_at(@position.x))
 
-  // It may be in a burst, in the air or slowing, but never two of those at once.
+  // She may be in a burst, in the air or slowing, but never two of those at once.
   claim @flight is none or @burst is none
   claim @slowing_from is none or (@burst is none and @flight is none)
 
   claim every method { identical(@ladder, old @ladder) }
 
-  // A key only changes what it means to do.
+  // A key only changes what she means to do.
   claim every pub method except [tick] { has_same_motion(old self, self) }
 
 pub spec fn has_same_motion(before: Fish, after: Fish) -> Bool {
@@ -116,7 +119,7 @@ pub fn Fish.is_steering(self) -> Bool { @across.ticks_left > 0 or @upward.ticks_
 
 // `current` is the water's velocity where the fish is.
 pub fn Fish.tick(edit self, current: Vector, has_strength: Bool) {
-  // In open water, it moves by its own velocity plus the current.
+  // In open water, she moves by her own velocity plus the current.
   claim if old @flight is none
       and is_open_water(@ladder, old @position, (old @position).plus(@swim.plus(current))) {
     @position == (old @position).plus(@swim.plus(current))
@@ -126,7 +129,7 @@ pub fn Fish.tick(edit self, current: Vector, has_strength: Bool) {
     @speed == max(@swim.length(), @position.minus(old @position).minus(current).length())
   }
 
-  // It takes off with its own velocity plus the current.
+  // She takes off with her own velocity plus the current.
   claim if old @flight is none and @flight is some(velocity) {
     velocity.x == @swim.x + current.x and velocity.y == @swim.y + current.y
   }
@@ -136,11 +139,11 @@ pub fn Fish.tick(edit self, current: Vector, has_strength: Bool) {
   // With no strength, there's no sprint or leap.
   claim if old @flight is none and not has_strength { @burst is none }
 
-  // On the tick of a splash it's slowing, however gentle that was.
+  // On the tick of a splash she's slowing, however gentle that was.
   claim if old @flight is not none and @flight is none { @slowing_from == :leap }
 
-  // After a splash, or once a burst has ended, it's slowing until it can rest, or has come to the
-  // velocity that it wants.
+  // After a splash, or once a burst has ended, she's slowing until she can rest, or has come to the
+  // velocity that she wants.
   claim if old @flight is none and @flight is none and @burst is none {
     cause: Burst? = old @burst else old @slowing_from
     has_settled = (old self).steady_swim(current, has_strength).minus(@swim).length() <= 2
@@ -151,7 +154,7 @@ pub fn Fish.tick(edit self, current: Vector, has_strength: Bool) {
   (@across, @upward) = (@across.aged(), @upward.aged())
 }
 
-// In the air, only gravity and concrete act on it.
+// In the air, only gravity and concrete act on her.
 pub spec fn flies_freely(before: Fish, after: Fish) -> Bool {
   if before.flight is some(velocity) and before.ladder.fits_fish(before.position.plus(velocity)) {
     after.position == before.position.plus(velocity)
@@ -192,13 +195,13 @@ fn Fish.wanted_swim(self, current: Vector, has_strength: Bool) -> Vector {
   @steady_swim(current, has_strength)
 }
 
-// The velocity that its stroke calls for, or that holding still does.
+// The velocity that her stroke calls for, or that holding still does.
 fn Fish.steady_swim(self, current: Vector, has_strength: Bool) -> Vector {
   over_ground = Vector { x: @across.velocity, y: @upward.velocity }
   over_ground.minus(current).limited_to(if has_strength { steering_speed } else { sustained_speed })
 }
 
-// It bounces back off the face of a wall, and skids across the top of one.
+// She bounces back off the face of a wall, and skids across the top of one.
 fn Fish.fly(edit self, velocity: Vector) {
   proved require @flight is not none
 
@@ -212,7 +215,7 @@ fn Fish.fly(edit self, velocity: Vector) {
   }
 
   if @position.y < @ladder.surface_at(@position.x) {
-    (@flight, @swim) = (none, next.scaled(1, 2))  // The splash takes half of its speed.
+    (@flight, @swim) = (none, next.scaled(1, 2))  // The splash takes half of her speed.
     @slowing_from = :leap
   } else {
     @flight = next

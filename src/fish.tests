@@ -7,7 +7,7 @@ fn Fish.swim_for(edit self, ticks: Int, current: Vector, has_strength: Bool = tr
   for _ in 0..ticks { @tick(current, has_strength) }
 }
 
-test "a stroke moves the fish a short way, and then it stops" {
+test "a stroke moves the fish a short way, and then she stops" {
   (direction, moved) = each(
     (Direction.upstream, Vector { x: 280 }),
     (Direction.downstream, Vector { x: -280 }),
@@ -79,7 +79,7 @@ test "a fish with no strength doesn't sprint or leap" {
   expect fish.position == mid_pool
 }
 
-test "a fish whose strength runs out slows to a pace that it can keep, whatever is pressed" {
+test "a fish whose strength runs out slows to a pace that she can keep, whatever is pressed" {
   var fish = Fish.new(original, Vector { x: 1500, y: -2000 })
   (burst, direction) = (each(Burst.all), each(Direction.all))
   jet = Vector { x: each(0, -100) }
@@ -134,7 +134,7 @@ test "a leap needs a run-up" {
   expect leap_from(Vector { x: 1000, y: -600 }, still).0 == 528
 }
 
-test "a fish that flies into a wall bounces back, and the splash slows it" {
+test "a fish that flies into a wall bounces back, and the splash slows her" {
   var fish = Fish {
     ladder: original,
     position: Vector { x: 4950, y: 50 },
@@ -147,7 +147,7 @@ test "a fish that flies into a wall bounces back, and the splash slows it" {
   expect fish.flight is none and fish.swim == Vector { x: -12, y: -28 }
 }
 
-test "a fish skids off a wall within a second and a half, however slowly it landed" {
+test "a fish skids off a wall within a second and a half, however slowly she landed" {
   (x, speed, level) = each((5000, 1, 1), (5799, -1, 0))
   var fish = Fish { ladder: original, position: Vector { x, y: 600 }, flight: Vector { x: speed } }
   fish.swim_for(30, still)

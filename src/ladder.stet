@@ -108,7 +108,7 @@ pub fn Ladder.fits_fish(self, point: Vector) -> Bool {
   point.y >= @floor_at(point.x) + clearance.y and not @touches_wall(point, clearance)
 }
 
-// Where a fish ends up when it tries to move by `step`. It slides along whatever is in its way.
+// Where a fish ends up when she tries to move by `step`. She slides along whatever is in her way.
 pub fn Ladder.slide(self, from: Vector, step: Vector) -> Vector {
   claim if @fits_fish(from) { @fits_fish(result) }
   claim if @fits_fish(from.plus(step)) { result == from.plus(step) }

@@ -1,4 +1,4 @@
-// A player for the tests, who uses only the game's commands.
+// A pilot for the tests, who steers a Climb by the game's commands alone, with no screen.
 import random
 import ./body
 import ./climb { Climb, Route }
@@ -56,12 +56,14 @@ fn will_hold(climb: Climb, turbines: station.Turbines) -> Bool {
     and not is_ending
 }
 
-// A high wall needs a surge.
+// The pilot plays safe, and waits for a full surge at any wall over 60 cm. That includes The
+// Cauldron's, which can be leaped in calm water.
 fn can_leap(climb: Climb, pool: ladder.Pool) -> Bool {
   climb.body.strength >= 400 and (pool.wall_height <= 600 or will_hold(climb, 2))
 }
 
-// Rests beneath the wall if it has to, and swims toward the upwelling until the guide says to leap.
+// Rests beneath the wall if she has to, and swims toward the upwelling until the guide says to
+// leap.
 pub fn go_over(edit climb: Climb) {
   level = climb.level()
   pool = climb.ladder().pools[level]

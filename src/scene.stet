@@ -235,7 +235,7 @@ table fish_sprite(is_large: Bool, faces_upstream: Bool, is_flicked: Bool) -> Str
   true  | false | true  => "<°)))))>\{"
 }
 
-// Its tail beats faster the harder it swims, and it tilts when it rises or falls steeply.
+// Her tail beats faster the harder she swims, and she tilts when she rises or falls steeply.
 fn draw_fish(edit frame: Frame, viewport: Viewport, climb: Climb) {
   heading = climb.fish.flight else climb.fish.swim
   ticks_per_beat = match climb.activity() {

@@ -30,7 +30,7 @@ test "the first wall rises three rows above the water, and has three open rows a
     == [3, 4, 5, 6, 7, 8, 9, 10, 11, 15, 16, 17, 18, 19]
 }
 
-test "the fish faces the way that it swims" {
+test "the fish faces the way that she swims" {
   var climb = Climb.new(original, 1)
   expect picture(climb)[9].contains("><(°>")
   climb.obey(:steer(:downstream))
@@ -107,7 +107,7 @@ test "a speck shows which way the water runs, and whether a tired fish could hol
   expect theme.speck(Water(Vector { x, y }), :usual, :ansi256).0 == glyph
 }
 
-test "the fish is drawn where it is" {
+test "the fish is drawn where she is" {
   var climb = Climb.new(original, 1)
   pilot.swim_to(edit climb, pilot.spot(0, each(800, 2500, 4000), each(200, 1400)))
   position = climb.fish.position
