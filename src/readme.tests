@@ -1,9 +1,10 @@
-// Tries README.md's advice on going over a wall.
+// Tries README.md's example, and its advice on going over a wall.
 import ./climb { placed }
 import ./current
 import ./ladder { Ladder, Pool }
 import ./ladders { original }
 import ./pilot
+import ./player { Player }
 import ./scene
 import ./station { Flow }
 
@@ -17,6 +18,25 @@ fn clears_from(on: Ladder, level: ladder.Level, from_wall: Int, depth: Int, flow
   for _ in 0..10 { climb.tick() }
   pilot.leap(edit climb)
   climb.routes.get(level) == :over
+}
+
+test "the example's first leap lands in Alder Pool, even if Space comes a quarter second late" {
+  expect says("tmp/main --seed 7") and says("Hold D") and says(`says "Alder Pool"`)
+  var player = Player.started(0, 7), has_seen_crosses = false
+  expect player.screen().lines()[0].contains("Tailrace") and player.reading().2 == "Resting"
+  while not player.screen().contains("●") {
+    expect player.app.climb.ticks < 100
+    if player.screen().contains("×") { has_seen_crosses = true }
+    player.play([:steer(:upstream)])
+  }
+
+  for _ in 0..each(0, 5) { player.play([:steer(:upstream)]) }
+  player.press(" ")
+  player.wait(40)
+  expect has_seen_crosses and player.screen().lines()[0].contains("Alder Pool")
+
+  player.starve()
+  expect says("Par for this run is 3,737 eggs") and player.screen().contains("Par is 3,737 eggs")
 }
 
 test "from eight rows down at 128 by 44, a calm leap clears the low walls and The Cauldron's" {
