@@ -81,8 +81,7 @@ fn round_to_total(fats: [Size], fat_per_unit: Size, total: Int) -> List<Size> {
 
     owed = List.filled_by(fats.size, at => fats[at] - units[at] * fat_per_unit)
     prove owed.sum() == fats.sum() - given * fat_per_unit
-    prove owed.sum() > 0
-    prove owed.any(fat => fat > 0)
+    prove owed.sum() > 0  // So the one that's owed most has yet to be rounded up.
     units[owed.find_max_by(it => it) else panic("some fat was burned")] += 1
   }
 
